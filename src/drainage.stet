@@ -1,0 +1,145 @@
+// Where water runs. Cups, streams and the storm all take their routes from here.
+//
+// Hollows are filled to their lowest rim, which turns them into flats. Each flat is then tilted
+// very slightly toward its nearest outlet, so that every inland cell has a lower neighbor. This is
+// the method of Planchon and Darboux.
+import ./grid { Cell, Direction, Heights, cell_count, is_on_edge, neighbor, steps_between }
+
+// A surface is measured in units of the tilt, which is the fall of one step across a flat. No flat
+// is long enough for those to add up to a meter.
+const tilts_per_meter = cell_count
+const above_all_ground = (grid.max_height + 1) * tilts_per_meter
+
+type Surface = [Elevation; cell_count]
+type Elevation = Int where 0 <= it <= above_all_ground + cell_count
+
+pub type Drainage { pub readonly heights: Heights, surface: Surface }
+  claim covers(@surface, @heights)
+  claim has_no_pit(@surface)
+
+spec fn covers(surface: Surface, heights: Heights) -> Bool {
+  every cell in 0..cell_count { surface[cell] >= heights[cell] * tilts_per_meter }
+}
+
+spec fn has_no_pit(surface: Surface) -> Bool {
+  every cell in 0..cell_count {
+    is_on_edge(cell) or lowest_around(surface, cell) < surface[cell]
+  }
+}
+
+// The lowest of an inland cell's eight neighbors.
+fn lowest_around(surface: Surface, cell: Cell) -> Elevation {
+  require not is_on_edge(cell)
+
+  (above, below) = (cell - grid.columns, cell + grid.columns)
+  north = min(surface[above - 1], min(surface[above], surface[above + 1]))
+  south = min(surface[below - 1], min(surface[below], surface[below + 1]))
+  min(min(north, south), min(surface[cell - 1], surface[cell + 1]))
+}
+
+// Floods the whole map, and then lets the water down until it can fall no further.
+pub fn Drainage.new(heights: Heights) -> Drainage {
+  claim result.heights == heights
+
+  var surface: Surface = [0; cell_count]
+  for cell in 0..cell_count {
+    invariant every done in 0..cell { surface[done] == flooded(heights, done) }
+
+    surface[cell] = flooded(heights, cell)
+  }
+
+  var is_falling = true
+  while is_falling {
+    invariant covers(surface, heights) and has_no_pit(surface)
+
+    is_falling = false
+    for cell in 0..cell_count {
+      invariant covers(surface, heights) and has_no_pit(surface)
+
+      if let_down(edit surface, heights, cell) { is_falling = true }
+    }
+  }
+
+  Drainage { heights, surface }
+}
+
+// The first flood slopes to the west, so that it has no pit either.
+fn flooded(heights: Heights, cell: Cell) -> Elevation {
+  if is_on_edge(cell) { heights[cell] * tilts_per_meter } else { above_all_ground + cell }
+}
+
+// Lowers the water on one cell to the ground, or to just above its lowest neighbor. Returns whether
+// it fell.
+fn let_down(edit surface: Surface, heights: Heights, cell: Cell) -> Bool {
+  proved require covers(surface, heights), has_no_pit(surface)
+  claim covers(surface, heights) and has_no_pit(surface)
+
+  if is_on_edge(cell) { return false }
+  settled = max(heights[cell] * tilts_per_meter, lowest_around(surface, cell) + 1)
+  if settled >= surface[cell] { return false }
+  surface[cell] = settled
+  true
+}
+
+// The height of the ground in meters, or of the pond that fills it if it's in a hollow.
+pub fn Drainage.level(self, cell: Cell) -> Int {
+  claim result >= @heights[cell]
+
+  @surface[cell] / tilts_per_meter
+}
+
+pub fn Drainage.is_pond(self, cell: Cell) -> Bool { @level(cell) > @heights[cell] }
+
+// The neighbor that this cell's water runs to, or none at the map's edge.
+pub fn Drainage.downstream(self, cell: Cell) -> Cell? {
+  claim (result is none) == is_on_edge(cell)
+  claim if result is some(next) { steps_between(cell, next) == 1 }
+  claim if result is some(next) { @surface[next] < @surface[cell] }
+
+  if is_on_edge(cell) { return none }
+  var best = cell
+  for direction in Direction.all {
+    next = neighbor(cell, direction) else panic("an inland cell has all eight neighbors")
+    is_steeper = best == cell or @steepness(cell, next) > @steepness(cell, best)
+    if @surface[next] < @surface[cell] and is_steeper { best = next }
+  }
+
+  best
+}
+
+// Orders the ways down from a cell: by their slope, and then by the tilt. A diagonal step is √2
+// times as long, so this compares twice the square of the slope, which is a whole number.
+fn Drainage.steepness(self, from: Cell, to: Cell) -> (Int, Int) {
+  fall = @level(from) - @level(to)
+  is_diagonal = grid.column(from) != grid.column(to) and grid.row(from) != grid.row(to)
+  (fall * fall * if is_diagonal { 1 } else { 2 }, @surface[from] - @surface[to])
+}
+
+// Every cell that water poured on `start` runs over, in order.
+pub fn Drainage.route(self, start: Cell) -> List<Cell> {
+  claim terminates
+  claim result.size > 0 and result[0] == start and is_on_edge(result[result.size - 1])
+  claim every i in 1..result.size { @downstream(result[i - 1]) == result[i] }
+  claim every i in 1..result.size { steps_between(result[i - 1], result[i]) == 1 }
+
+  // The water never runs uphill, and never comes back to a cell.
+  claim every i in 1..result.size { @level(result[i]) <= @level(result[i - 1]) }
+  claim every j in 0..result.size {
+    every i in 0..j { result[i] != result[j] }
+  }
+
+  var route: List<Cell> = [start], here = start
+  while @downstream(here) is some(next) {
+    decreases @surface[here]
+    invariant route.size > 0 and route[0] == start and route[route.size - 1] == here
+    invariant every i in 1..route.size { @downstream(route[i - 1]) == route[i] }
+    invariant every j in 0..route.size {
+      every i in 0..j { @surface[route[i]] > @surface[route[j]] }
+    }
+
+    route.push(next)
+    here = next
+  }
+
+  route
+}
