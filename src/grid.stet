@@ -29,7 +29,10 @@ pub table Direction | dx: Int | dy: Int {
   northwest         | -1      | -1
 }
 
-pub fn cell_at(x: Column, y: Row) -> Cell { y * columns + x }
+pub fn cell_at(x: Column, y: Row) -> Cell {
+  claim column(result) == x and row(result) == y
+  y * columns + x
+}
 
 pub fn column(cell: Cell) -> Column { cell % columns }
 
