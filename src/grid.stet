@@ -31,6 +31,7 @@ pub table Direction | dx: Int | dy: Int {
 
 pub fn cell_at(x: Column, y: Row) -> Cell {
   claim column(result) == x and row(result) == y
+
   y * columns + x
 }
 
