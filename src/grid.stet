@@ -18,6 +18,19 @@ pub const max_height = 999
 // A set of cells.
 pub type Area = [Bool; cell_count]
 
+pub const all_cells: List<Cell> = List.filled_by(cell_count, cell => cell)
+
+pub inline fn area_where(belongs: fn(Cell) -> Bool) -> Area {
+  var area: Area = [false; cell_count]
+  for cell in 0..cell_count {
+    invariant every done in 0..cell { area[done] == belongs(done) }
+
+    area[cell] = belongs(cell)
+  }
+
+  area
+}
+
 pub table Direction | dx: Int | dy: Int {
   north             | 0       | -1
   east              | 1       | 0

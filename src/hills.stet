@@ -143,8 +143,7 @@ fn above_lowlands(foot: Noise, point: Point) -> F64 {
 
 // Cuts the top off the highest ground near a point.
 fn level_plateau(edit ground: List<F64>, point: Point) {
-  near =
-    List.filled_by(cell_count, cell => cell).filter(cell => center_of(cell).distance(point) < 4.0)
+  near = grid.all_cells.filter(cell => center_of(cell).distance(point) < 4.0)
   summit = near.map(cell => ground[cell]).max() else panic("the point is on the map")
   for cell in near { ground[cell] = min(ground[cell], summit - 45.0) }
 }

@@ -18,7 +18,7 @@ test "nearly all hills have a pond, and dry ground with no way down" {
   var with_both = 0
   for seed in 0..50 {
     drainage = Drainage.new(hills_from(u32(seed)))
-    cells = List.filled_by(cell_count, cell => cell)
+    cells = grid.all_cells
     has_flat = cells.any(cell => {
       drainage.downstream(cell) is some(next)
         and not drainage.is_pond(cell)

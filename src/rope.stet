@@ -54,6 +54,16 @@ pub fn along(posts: [Cell]) -> Area {
   rope
 }
 
+// The cells under a closed loop, which runs from the gauge to each flag and back.
+pub fn around(gauge: Cell, flags: [Cell]) -> Area {
+  claim result[gauge] and every flag in flags { result[flag] }
+
+  var posts: List<Cell> = [gauge]
+  posts.extend(flags)
+  posts.push(gauge)
+  along(posts)
+}
+
 // Whether there's no way to walk out of this area, or off the map, without stepping on the rope. A
 // walk has no diagonal steps, which could slip between two cells of a slanting rope.
 pub spec fn is_fenced(area: Area, rope: Area) -> Bool {
