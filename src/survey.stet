@@ -1,0 +1,153 @@
+// The rules of the exercise. This module knows nothing about the screen.
+import ./grid { Area, Cell, Direction, cell_count }
+import ./rope
+import ./score { Score }
+import ./site { Site, catchment_of, flags_in_bundle }
+
+pub const cups_in_canteen = 10
+
+// With fewer flags, the rope would only run out and back.
+pub const fewest_flags = 2
+
+pub type Refusal =
+  | edge_of_map
+  | loop_is_closed
+  | out_of_flags
+  | rope_is_tied_here
+  | no_flag_planted
+  | out_of_cups
+  | away_from_gauge
+  | too_few_flags
+
+// Where the water from one cup ran.
+pub data Cup { source: Cell, route: List<Cell>, reaches_gauge: Bool }
+
+// What the storm showed.
+pub data Outcome { enclosed: Area, catchment: Area, score: Score }
+
+pub type Survey {
+  pub readonly site: Site,
+  pub readonly walker: Cell,
+  pub readonly flags: List<Cell> = [],
+  // The cups that were poured before the loop was closed.
+  pub readonly cups: List<Cup> = [],
+  pub readonly outcome: Outcome? = none,
+}
+  claim @flags.size <= flags_in_bundle and @cups.size <= cups_in_canteen
+  claim every cup in @cups { is_truthful(cup, @site) }
+  claim if @outcome is some(outcome) { is_fair(outcome, @site, @flags) }
+
+spec fn is_truthful(cup: Cup, site: Site) -> Bool {
+  cup.route == site.drainage.route(cup.source) and cup.reaches_gauge == cup.route.has(site.gauge)
+}
+
+spec fn is_fair(outcome: Outcome, site: Site, flags: [Cell]) -> Bool {
+  outcome.enclosed == rope.enclosure(rope.around(site.gauge, flags))
+    and outcome.score == score.tally(outcome.enclosed, outcome.catchment)
+    and every cell in 0..cell_count {
+      outcome.catchment[cell] == site.drainage.route(cell).has(site.gauge)
+    }
+}
+
+pub fn Survey.new(take site: Site) -> Survey { Survey { walker: site.gauge, site } }
+
+pub fn Survey.flags_left(self) -> Int { flags_in_bundle - @flags.size }
+
+pub fn Survey.cups_left(self) -> Int { cups_in_canteen - @cups.size }
+
+// Where the loose end of the rope is tied.
+pub fn Survey.last_post(self) -> Cell { @flags.last() else @site.gauge }
+
+pub fn Survey.has_tested(self, cell: Cell) -> Bool { @cups.any(cup => cup.source == cell) }
+
+pub fn Survey.walk(edit self, direction: Direction) {
+  claim identical(self, Survey { ..old self, walker: @walker })
+  claim if fails { identical(self, old self) }
+
+  @walker = grid.neighbor(@walker, direction) else fail Refusal.edge_of_map
+}
+
+pub fn Survey.plant_flag(edit self) {
+  claim succeeds
+    == (@outcome is none
+      and (old @flags).size < flags_in_bundle
+      and @walker != (old self).last_post()
+      and @walker != @site.gauge)
+  claim if succeeds { @flags == old @flags + [@walker] } else { identical(self, old self) }
+  claim identical(self, Survey { ..old self, flags: @flags })
+
+  if @outcome is not none { fail Refusal.loop_is_closed }
+  if @walker == @last_post() or @walker == @site.gauge { fail Refusal.rope_is_tied_here }
+  if @flags_left() == 0 { fail Refusal.out_of_flags }
+  @flags.push(@walker)
+}
+
+// Returns the latest flag to the bundle, from wherever she stands.
+pub fn Survey.pull_flag(edit self) {
+  claim succeeds == (@outcome is none and (old @flags).size > 0)
+  claim if succeeds {
+    @flags.size + 1 == (old @flags).size and @flags.is_prefix_of(old @flags)
+  } else {
+    identical(self, old self)
+  }
+
+  claim identical(self, Survey { ..old self, flags: @flags })
+
+  if @outcome is not none { fail Refusal.loop_is_closed }
+  _ = @flags.pop() else fail Refusal.no_flag_planted
+}
+
+// Pours a cup where she stands. That's free on a cell that she has tested, and after the storm.
+pub fn Survey.pour(edit self) -> Cup {
+  spec is_free = (old @outcome) is not none or (old self).has_tested(old @walker)
+  claim succeeds == (is_free or (old @cups).size < cups_in_canteen)
+  claim if succeeds { result.source == @walker and is_truthful(result, @site) }
+  claim if succeeds and not is_free {
+    @cups == old @cups + [result]
+  } else {
+    identical(self, old self)
+  }
+
+  claim identical(self, Survey { ..old self, cups: @cups })
+
+  route = @site.drainage.route(@walker)
+  cup = Cup { source: @walker, reaches_gauge: route.has(@site.gauge), route }
+  if @outcome is none and not @has_tested(@walker) {
+    if @cups_left() == 0 { fail Refusal.out_of_cups }
+    @cups.push(cup)
+  }
+
+  cup
+}
+
+// Ties the rope back to the gauge, which brings the storm.
+pub fn Survey.close_loop(edit self) {
+  claim succeeds
+    == (old @outcome is none and @walker == @site.gauge and @flags.size >= fewest_flags)
+  claim if succeeds { @outcome is not none } else { identical(self, old self) }
+  claim identical(self, Survey { ..old self, outcome: @outcome })
+
+  if @outcome is not none { fail Refusal.loop_is_closed }
+  if @flags.size < fewest_flags { fail Refusal.too_few_flags }
+  if @walker != @site.gauge { fail Refusal.away_from_gauge }
+  @outcome = storm(@site, @flags)
+}
+
+// Rains on every cell, and judges the loop by where the rain goes.
+fn storm(site: Site, flags: [Cell]) -> Outcome {
+  claim is_fair(result, site, flags)
+
+  enclosed = rope.enclosure(rope.around(site.gauge, flags))
+  catchment = catchment_of(site.drainage, site.gauge)
+  Outcome { enclosed, catchment, score: score.tally(enclosed, catchment) }
+}
+
+pub proof fn storm_agrees_with_cups(survey: Survey) {
+  claim if survey.outcome is some(outcome) {
+    every cup in survey.cups { cup.reaches_gauge == outcome.catchment[cup.source] }
+  }
+}
+
+pub proof fn answer_is_flawless(site: Site) {
+  claim storm(site, site.answer).score.wrong == 0 and storm(site, site.answer).score.missed == 0
+}
