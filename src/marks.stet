@@ -1,0 +1,13 @@
+// The symbols that stand on the map. Each has its own glyph, so none depends on its color.
+import extra/tui { Style }
+import ./paint { Paint, hex }
+
+pub table Mark | glyph: Str | ink: Paint    | badge: Paint? {
+  walker       | "@"        | hex(0xffffff) | hex(0x111111)
+  gauge        | "G"        | hex(0x111111) | hex(0xffe033)
+}
+
+// A mark with no badge lets the ground show behind it.
+pub fn Mark.style(self, ground: Paint) -> Style {
+  Style { color: @ink.color(), background: (@badge else ground).color(), bold: true }
+}

@@ -1,0 +1,26 @@
+// Colors that can be mixed before they go to the terminal.
+import extra/tui
+
+// Each channel runs from 0 to 255.
+pub data Paint { red: F64, green: F64, blue: F64 }
+
+pub fn hex(code: u32) -> Paint {
+  Paint { red: F64(code >> 16), green: F64((code >> 8) & 255), blue: F64(code & 255) }
+}
+
+pub const black = hex(0x000000)
+pub const white = hex(0xffffff)
+
+pub fn Paint.mix(self, other: Paint, share: F64) -> Paint {
+  Paint {
+    red: @red + (other.red - @red) * share,
+    green: @green + (other.green - @green) * share,
+    blue: @blue + (other.blue - @blue) * share,
+  }
+}
+
+pub fn Paint.color(self) -> tui.Color { :rgb(channel(@red), channel(@green), channel(@blue)) }
+
+fn channel(value: F64) -> u8 { u8(value.round().to_int_clamped(0, 255)) }
+
+expect hex(0x102030).mix(hex(0x3040f0), 0.5).color() == :rgb(0x20, 0x30, 0x90)

@@ -1,0 +1,99 @@
+// A shaded picture of the land, with two by two pixels for each cell.
+import ./grid { Cell, cell_at, column, row }
+import ./hills
+import ./paint { Paint, hex }
+import ./site { Site }
+
+pub const width = 2 * grid.columns
+const height = 2 * grid.rows
+
+pub const water = hex(0x2f7fd6)
+
+// From the valleys to the summits. They get steadily lighter, so ridges stand out to any eye.
+const tints = [
+  hex(0x2c5a3c),
+  hex(0x41773f),
+  hex(0x6f9a4b),
+  hex(0xa9b661),
+  hex(0xd9c385),
+  hex(0xecdcba),
+  hex(0xffffff),
+]
+
+pub type Relief { pixels: List<Paint> }
+
+pub fn Relief.new(site: Site) -> Relief {
+  var pixels = List.filled_by(width * height, at => ground(site, at % width, at / width))
+  for cell in grid.all_cells {
+    if not site.streams[cell] { continue }
+
+    // A stream joins the northwest pixels of the cells that it runs over.
+    next = site.drainage.downstream(cell) else continue
+    for (a, b) in [(cell, cell), (cell, next), (next, next)] {
+      pixels[(row(a) + row(b)) * width + column(a) + column(b)] = water
+    }
+  }
+
+  Relief { pixels }
+}
+
+// The upper and lower pixels in the left (0) or right (1) half of a cell.
+pub fn Relief.half(self, cell: Cell, side: Int) -> (Paint, Paint) {
+  upper = 2 * row(cell) * width + 2 * column(cell) + side
+  (@pixels[upper], @pixels[upper + width])
+}
+
+// The color for a height, where 0 is the lowest ground and 1 is the highest.
+pub fn tint(share: F64) -> Paint {
+  position = share * F64(tints.size - 1)
+  below = position.floor().to_int_clamped(0, tints.size - 2)
+  tints[below].mix(tints[below + 1], position - F64(below))
+}
+
+fn ground(site: Site, x: Int, y: Int) -> Paint {
+  if site.drainage.is_pond(cell_at(x / 2, y / 2)) { return water }
+
+  (east, south) = (F64(x) / 2.0 - 0.25, F64(y) / 2.0 - 0.25)
+  base = tint((level_at(site, east, south) - F64(hills.lowest)) / F64(hills.highest - hills.lowest))
+
+  // The light comes from the northwest, as it does on printed maps.
+  rise = level_at(site, east + 0.3, south + 0.3) - level_at(site, east - 0.3, south - 0.3)
+  light = (rise / 60.0).tanh()
+  if light > 0.0 {
+    base.mix(paint.white, 0.08 * light)
+  } else {
+    base.mix(paint.black, -0.25 * light)
+  }
+}
+
+// The level between cells' centers. Past the outermost centers, it stays as it is there.
+fn level_at(site: Site, east: F64, south: F64) -> F64 {
+  (x, y) = (east.clamp(0.0, F64(grid.columns - 1)), south.clamp(0.0, F64(grid.rows - 1)))
+  (left, top) =
+    (x.floor().to_int_clamped(0, grid.columns - 2), y.floor().to_int_clamped(0, grid.rows - 2))
+  var level = 0.0
+  for corner_y in top..=top + 1 {
+    for corner_x in left..=left + 1 {
+      weight = (1.0 - (x - F64(corner_x)).abs()) * (1.0 - (y - F64(corner_y)).abs())
+      level += weight * F64(site.drainage.level(cell_at(corner_x, corner_y)))
+    }
+  }
+
+  level
+}
+
+test "higher ground is always lighter" {
+  for step in 0..100 {
+    (low, high) = (tint(F64(step) / 100.0), tint(F64(step + 1) / 100.0))
+    expect low.red + low.green + low.blue < high.red + high.green + high.blue
+  }
+}
+
+test "every inland stream and pond is drawn" {
+  site = Site.new(each(1, 2, 3))
+  relief = Relief.new(site)
+  for cell in grid.all_cells {
+    if grid.is_on_edge(cell) { continue }
+    if site.streams[cell] or site.drainage.is_pond(cell) { expect relief.half(cell, 0).0 == water }
+  }
+}

@@ -1,0 +1,56 @@
+// The field notes beside the map.
+import extra/term_ui as ui
+import extra/tui { Frame, Run, Style }
+import ./app { App }
+import ./drainage { Drainage }
+import ./grid { Cell }
+import ./marks { Mark }
+import ./relief
+
+const heading = Style { bold: true }
+
+pub fn show(app: App) {
+  ui.label("Hills {app.survey.site.seed}", style: heading)
+  ui.label("")
+  ui.label("Heights here (m)", style: heading)
+  ui.canvas(
+    height: :fixed(3),
+    (edit frame) => draw_heights(edit frame, app.survey.site.drainage, app.survey.walker),
+  )
+  ui.spacer()
+  legend(:walker, "you")
+  legend(:gauge, "gauge")
+  height_scale()
+}
+
+// The levels of her own cell and its neighbors. A pond's is marked with a ~.
+fn draw_heights(edit frame: Frame, drainage: Drainage, walker: Cell) {
+  frame.put(5, 1, reading(drainage, walker), Style { reverse: true })
+  for direction in grid.Direction.all {
+    cell = grid.neighbor(walker, direction) else continue
+    is_lower = drainage.level(cell) < drainage.level(walker)
+    frame.put(5 + 5 * direction.dx, 1 + direction.dy, reading(drainage, cell), Style {
+      dim: is_lower,
+    })
+  }
+}
+
+fn reading(drainage: Drainage, cell: Cell) -> Text {
+  "{if drainage.is_pond(cell) { "~" } else { " " }}{drainage.level(cell)} "
+}
+
+fn legend(mark: Mark, meaning: Str) {
+  ui.styled_text([
+    Run { text: mark.glyph, style: mark.style(relief.tint(0.7)) },
+    Run { text: " {meaning}" },
+  ])
+}
+
+fn height_scale() {
+  swatches = List.filled_by(7, i => Run {
+    text: " ",
+    style: Style { background: relief.tint(F64(i) / 6.0).color() },
+  })
+
+  ui.styled_text([Run { text: "low " }] + swatches + [Run { text: " high" }])
+}
