@@ -5,7 +5,7 @@ import ./site { Site }
 import ./survey { Refusal, Survey }
 
 // What the learner is told about her last action.
-pub type Notice = refused(Refusal)
+pub type Notice = refused(Refusal) | flag_pulled
 
 pub type App {
   pub readonly survey: Survey,
@@ -21,4 +21,14 @@ pub fn App.new(seed: u32) -> App {
 pub fn App.walk(edit self, direction: Direction) {
   @notice = none
   @survey.walk(direction) catch refusal { @notice = :refused(refusal) }
+}
+
+pub fn App.plant_flag(edit self) {
+  @notice = none
+  @survey.plant_flag() catch refusal { @notice = :refused(refusal) }
+}
+
+pub fn App.pull_flag(edit self) {
+  @notice = :flag_pulled
+  @survey.pull_flag() catch refusal { @notice = :refused(refusal) }
 }

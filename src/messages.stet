@@ -1,11 +1,20 @@
 // What the two lines under the map say.
 import ./app { App }
-import ./survey { Refusal }
+import ./survey { Refusal, Survey }
 
 pub fn current(app: App) -> Text {
   match app.notice {
     some(:refused(refusal)) => explain(refusal)
-    none => "Walk the ridges around all the land whose rain runs past the gauge."
+    some(:flag_pulled) => "Your latest flag is back in the bundle."
+    none => advice(app.survey)
+  }
+}
+
+fn advice(survey: Survey) -> Str {
+  if survey.flags.is_empty() {
+    "Fence in all the land whose rain runs past the gauge (G). Climb the slope beside it, and plant a flag wherever the ridge bends."
+  } else {
+    "Follow the high ground that parts your stream from its neighbors, and come back down to the gauge on its other side."
   }
 }
 

@@ -11,6 +11,7 @@ const heading = Style { bold: true }
 
 pub fn show(app: App) {
   ui.label("Hills {app.survey.site.seed}", style: heading)
+  ui.label("Flags left {app.survey.flags_left()}")
   ui.label("")
   ui.label("Heights here (m)", style: heading)
   ui.canvas(
@@ -20,6 +21,8 @@ pub fn show(app: App) {
   ui.spacer()
   legend(:walker, "you")
   legend(:gauge, "gauge")
+  legend(:flag, "flag")
+  legend(:rope, "rope")
   height_scale()
 }
 

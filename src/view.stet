@@ -49,7 +49,7 @@ fn field(app: App) {
     color: if is_refusal { :yellow } else { :usual },
   }))
 
-  ui.label("arrows walk  q quit", style: Style { dim: true })
+  ui.label("arrows walk  f flag  u undo  q quit", style: Style { dim: true })
 }
 
 fn handle_keys(edit app: App) {
@@ -58,4 +58,7 @@ fn handle_keys(edit app: App) {
       if ui.is_pressed(key) { app.walk(direction) }
     }
   }
+
+  if ui.is_pressed(:char('f')) or ui.is_pressed(:char(' ')) { app.plant_flag() }
+  if ui.is_pressed(:char('u')) or ui.is_pressed(:backspace) { app.pull_flag() }
 }

@@ -1,4 +1,5 @@
 // A Session runs the view with no terminal.
+import ./fieldwork
 import ./grid { Cell, cell_at }
 
 type Player { app: App, session: ui.Session, frame: tui.Frame = tui.Frame.new((0, 0)) }
@@ -15,6 +16,14 @@ fn Player.render(edit self) {
 
 fn Player.press(edit self, keys: Str) {
   @session.send_keys(keys)
+  @render()
+}
+
+fn Player.go_to(edit self, cell: Cell) {
+  for direction in fieldwork.directions(@app.survey.walker, cell) {
+    @session.send_event(:key(keys_to_walk(direction)[0], :plain))
+  }
+
   @render()
 }
 
@@ -78,4 +87,27 @@ test "a window that's too small says so, and only q works in it" {
 test "a large window has the map in its middle" {
   lines = Player.new(size: (101, 35)).frame.text().lines()
   expect lines[4].is_blank() and lines[5].starts_with(" ".repeat(10) + "▀")
+}
+
+test "the rope runs from flag to flag, and its loose end follows her" {
+  (plant, pull) = each(("f", "u"), (" ", "\x7f"))
+  var player = Player.new()
+  player.go_to(cell_at(5, 10))
+  player.press("{plant}jj{plant}ll")
+  expect [(5, 10), (5, 11), (5, 12), (6, 12), (7, 12)].map(
+    ((x, y)) => player.marks_on(cell_at(x, y))
+  ) == ["⚑", "●", "⚑", "○", "@"]
+  expect player.sees("Flags left 28")
+
+  player.press(pull)
+  expect player.marks_on(cell_at(5, 12)) == "" and player.marks_on(cell_at(6, 11)) == "○"
+  expect player.sees("Flags left 29")
+}
+
+test "a flag that's refused is explained" {
+  var player = Player.new()
+  player.press("f")
+  expect player.sees("already tied here") and player.sees("Flags left 30")
+  player.press("u")
+  expect player.sees("haven't planted a flag")
 }
