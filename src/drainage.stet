@@ -90,6 +90,11 @@ pub fn Drainage.level(self, cell: Cell) -> Int {
 
 pub fn Drainage.is_pond(self, cell: Cell) -> Bool { @level(cell) > @heights[cell] }
 
+// Whether water has to cross level ground, or a pond, to leave this cell.
+pub fn Drainage.is_flat(self, cell: Cell) -> Bool {
+  @downstream(cell) is some(next) and @level(next) == @level(cell)
+}
+
 // The neighbor that this cell's water runs to, or none at the map's edge.
 pub fn Drainage.downstream(self, cell: Cell) -> Cell? {
   claim (result is none) == is_on_edge(cell)

@@ -19,12 +19,7 @@ test "nearly all hills have a pond, and dry ground with no way down" {
   for seed in 0..50 {
     drainage = Drainage.new(hills_from(u32(seed)))
     cells = grid.all_cells
-    has_flat = cells.any(cell => {
-      drainage.downstream(cell) is some(next)
-        and not drainage.is_pond(cell)
-        and drainage.level(next) == drainage.level(cell)
-    })
-
+    has_flat = cells.any(cell => drainage.is_flat(cell) and not drainage.is_pond(cell))
     if has_flat and cells.any(cell => drainage.is_pond(cell)) { with_both += 1 }
   }
 

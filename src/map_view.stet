@@ -13,8 +13,9 @@ const empty_layer: Layer = [none; grid.cell_count]
 
 pub fn draw(edit frame: Frame, app: App) {
   gear = gear_marks(app.survey)
+  water = cup_marks(app)
   for cell in grid.all_cells {
-    shown = marks_on(cell, app.survey.walker, [gear])
+    shown = marks_on(cell == app.survey.walker, gear[cell], water[cell])
     for side in 0..2 {
       (x, y) = (2 * grid.column(cell) + side, grid.row(cell))
       (upper, lower) = app.relief.half(cell, side)
@@ -27,11 +28,13 @@ pub fn draw(edit frame: Frame, app: App) {
   }
 }
 
-// The most important come first, since a cell has room for two.
-fn marks_on(cell: Cell, walker: Cell, layers: [Layer]) -> List<Mark> {
-  var shown = List<Mark>()
-  if cell == walker { shown.push(:walker) }
-  shown + layers.filter_map(layer => layer[cell])
+// A cell has room for two marks. She hides her gear, and not the water that she's watching.
+fn marks_on(is_walker: Bool, gear: Mark?, water: Mark?) -> List<Mark> {
+  if is_walker {
+    [some(Mark.walker), water else gear].filter_map(mark => mark)
+  } else {
+    [gear, water].filter_map(mark => mark)
+  }
 }
 
 // The rope's loose end shows where it would lie if she tied it where she stands.
@@ -48,4 +51,25 @@ fn gear_marks(survey: Survey) -> Layer {
   for flag in survey.flags { layer[flag] = :flag }
   layer[survey.site.gauge] = :gauge
   layer
+}
+
+// Each cup leaves a trail, and its answer where it was poured. A running cup has no answer yet.
+fn cup_marks(app: App) -> Layer {
+  var layer = empty_layer
+  finished = app.survey.cups.filter(cup => cup.source != app.pouring?.cup.source)
+  for cup in finished { mark_trail(edit layer, cup.route) }
+  if app.pouring is some(pouring) { mark_trail(edit layer, pouring.cup.route[..=pouring.step]) }
+  for cup in finished {
+    layer[cup.source] = if cup.reaches_gauge { :cup_in } else { :cup_out }
+  }
+
+  if app.pouring is some(pouring) { layer[pouring.cup.route[pouring.step]] = :drop }
+  layer
+}
+
+fn mark_trail(edit layer: Layer, route: [Cell]) {
+  for i in 1..route.size {
+    (from, to) = (route[i - 1], route[i])
+    layer[from] = marks.trail(grid.column(to) - grid.column(from), grid.row(to) - grid.row(from))
+  }
 }

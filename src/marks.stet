@@ -2,15 +2,42 @@
 import extra/tui { Style }
 import ./paint { Paint, hex }
 
+const trail_ink = hex(0x03185c)
+
 pub table Mark | glyph: Str | ink: Paint    | badge: Paint? {
   walker       | "@"        | hex(0xffffff) | hex(0x111111)
   gauge        | "G"        | hex(0x111111) | hex(0xffe033)
   flag         | "⚑"        | hex(0xffffff) | hex(0x7a1fa2)
   rope         | "●"        | hex(0x4a0d6b) | none
   loose_rope   | "○"        | hex(0x4a0d6b) | none
+  cup_in       | "Y"        | hex(0xffffff) | hex(0x0b46c4)
+  cup_out      | "N"        | hex(0xffffff) | hex(0xa8430a)
+  drop         | "♦"        | hex(0xffffff) | hex(0x0b46c4)
+  to_north     | "↑"        | trail_ink     | none
+  to_east      | "→"        | trail_ink     | none
+  to_south     | "↓"        | trail_ink     | none
+  to_west      | "←"        | trail_ink     | none
+  to_northeast | "↗"        | trail_ink     | none
+  to_southeast | "↘"        | trail_ink     | none
+  to_southwest | "↙"        | trail_ink     | none
+  to_northwest | "↖"        | trail_ink     | none
 }
 
-// A mark with no badge lets the ground show behind it.
+// The mark that water leaves as it runs to a neighboring cell.
+pub table trail(dx: Int, dy: Int) -> Mark {
+  0  | -1 => :to_north
+  1  | 0  => :to_east
+  0  | 1  => :to_south
+  -1 | 0  => :to_west
+  1  | -1 => :to_northeast
+  1  | 1  => :to_southeast
+  -1 | 1  => :to_southwest
+  -1 | -1 => :to_northwest
+  _  | _  => panic("water only runs to a neighbor")
+}
+
+// A mark with no badge lets the ground show behind it, and turns pale where that's dark.
 pub fn Mark.style(self, ground: Paint) -> Style {
-  Style { color: @ink.color(), background: (@badge else ground).color(), bold: true }
+  ink = if @badge is none and ground.is_dark() { @ink.mix(paint.white, 0.85) } else { @ink }
+  Style { color: ink.color(), background: (@badge else ground).color(), bold: true }
 }

@@ -1,11 +1,14 @@
 // What the two lines under the map say.
 import ./app { App }
-import ./survey { Refusal, Survey }
+import ./site { Site }
+import ./survey { Cup, Refusal, Survey }
 
 pub fn current(app: App) -> Text {
   match app.notice {
     some(:refused(refusal)) => explain(refusal)
     some(:flag_pulled) => "Your latest flag is back in the bundle."
+    some(:cup_ran(cup)) => describe_cup(cup, app.survey.site)
+    none if app.pouring is not none => "Watch where the water runs."
     none => advice(app.survey)
   }
 }
@@ -15,6 +18,24 @@ fn advice(survey: Survey) -> Str {
     "Fence in all the land whose rain runs past the gauge (G). Climb the slope beside it, and plant a flag wherever the ridge bends."
   } else {
     "Follow the high ground that parts your stream from its neighbors, and come back down to the gauge on its other side."
+  }
+}
+
+fn describe_cup(cup: Cup, site: Site) -> Text {
+  verdict = if cup.reaches_gauge {
+    "Yes: that water ran past the gauge, so the spot is in the catchment."
+  } else {
+    "No: that water left the map without passing the gauge, so the spot is outside."
+  }
+
+  drainage = site.drainage
+  before_gauge = cup.route[..cup.route.find(site.gauge) else cup.route.size - 1]
+  if before_gauge.any(cell => drainage.is_pond(cell)) {
+    "{verdict} On the way it filled a hollow, and spilled over the lowest rim."
+  } else if before_gauge.any(cell => drainage.is_flat(cell)) {
+    "{verdict} On flat ground it made for the nearest way down."
+  } else {
+    verdict
   }
 }
 

@@ -19,6 +19,8 @@ pub fn Paint.mix(self, other: Paint, share: F64) -> Paint {
   }
 }
 
+pub fn Paint.is_dark(self) -> Bool { 0.3 * @red + 0.6 * @green + 0.1 * @blue < 115.0 }
+
 pub fn Paint.color(self) -> tui.Color { :rgb(channel(@red), channel(@green), channel(@blue)) }
 
 fn channel(value: F64) -> u8 { u8(value.round().to_int_clamped(0, 255)) }

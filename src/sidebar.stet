@@ -12,6 +12,7 @@ const heading = Style { bold: true }
 pub fn show(app: App) {
   ui.label("Hills {app.survey.site.seed}", style: heading)
   ui.label("Flags left {app.survey.flags_left()}")
+  ui.label("Cups left  {app.survey.cups_left()}")
   ui.label("")
   ui.label("Heights here (m)", style: heading)
   ui.canvas(
@@ -23,6 +24,8 @@ pub fn show(app: App) {
   legend(:gauge, "gauge")
   legend(:flag, "flag")
   legend(:rope, "rope")
+  legend(:cup_in, "ran to gauge")
+  legend(:cup_out, "ran elsewhere")
   height_scale()
 }
 

@@ -11,6 +11,9 @@ import ./sidebar
 const screen_columns = 80
 const screen_rows = 24
 
+// How long water takes to cross a cell.
+const water_pace = 90ms
+
 // The arrows, vi's keys, and the number pad with Num Lock on or off.
 table keys_to_walk(direction: Direction) -> List<Key> {
   :north     => [:up, :char('k'), :char('8')]
@@ -32,6 +35,7 @@ pub fn show(edit app: App) {
       margins = ((columns - screen_columns) / 2, (rows - screen_rows) / 2)
       ui.column(height: :fill, padding: margins, () => field(app))
       handle_keys(edit app)
+      if app.is_animating() and ui.every("water", water_pace) { app.tick() }
     }
   })
 
@@ -49,7 +53,7 @@ fn field(app: App) {
     color: if is_refusal { :yellow } else { :usual },
   }))
 
-  ui.label("arrows walk  f flag  u undo  q quit", style: Style { dim: true })
+  ui.label("arrows walk  f flag  u undo  c cup  q quit", style: Style { dim: true })
 }
 
 fn handle_keys(edit app: App) {
@@ -61,4 +65,5 @@ fn handle_keys(edit app: App) {
 
   if ui.is_pressed(:char('f')) or ui.is_pressed(:char(' ')) { app.plant_flag() }
   if ui.is_pressed(:char('u')) or ui.is_pressed(:backspace) { app.pull_flag() }
+  if ui.is_pressed(:char('c')) { app.pour() }
 }

@@ -27,6 +27,15 @@ fn Player.go_to(edit self, cell: Cell) {
   @render()
 }
 
+fn Player.wait_a_step(edit self) {
+  @session.advance(water_pace)
+  @render()
+}
+
+fn Player.wait_for_water(edit self) {
+  while @app.is_animating() { @wait_a_step() }
+}
+
 fn Player.sees(self, text: Str) -> Bool { @frame.text().contains(text) }
 
 // The marks that are drawn on a cell.
@@ -110,4 +119,66 @@ test "a flag that's refused is explained" {
   expect player.sees("already tied here") and player.sees("Flags left 30")
   player.press("u")
   expect player.sees("haven't planted a flag")
+}
+
+test "a cup's drop follows its route a cell at a time, and only then gives its answer" {
+  (source, badge, words) =
+    each((cell_at(13, 14), "Y", "Yes: that water"), (cell_at(3, 16), "N", "No: that water"))
+  var player = Player.new()
+  route = player.app.survey.site.drainage.route(source)
+  player.go_to(source)
+  player.press("c")
+  for cell in route {
+    expect grid.all_cells.filter(other => player.marks_on(other).contains("♦")) == [cell]
+    expect not player.sees(words) and not player.marks_on(source).contains(badge)
+    player.wait_a_step()
+  }
+
+  expect player.sees(words) and player.sees("Cups left  9")
+  expect player.marks_on(source) == "@{badge}" and player.session.next_timeout() is none
+}
+
+test "a trail's arrows lead along the route" {
+  arrows = Map.of_pairs([
+    ("↑", Direction.north),
+    ("→", :east),
+    ("↓", :south),
+    ("←", :west),
+    ("↗", :northeast),
+    ("↘", :southeast),
+    ("↙", :southwest),
+    ("↖", :northwest),
+  ])
+  var player = Player.new()
+  player.go_to(cell_at(each(4, 15, 26), each(5, 10, 15)))
+  player.press("c")
+  player.wait_for_water()
+  route = player.app.survey.cups[0].route
+  for i in 2..route.size {
+    // The gauge or the rope may share the cell, and the arrow comes after it.
+    arrow = player.marks_on(route[i - 1]).last_bytes("↑".size)
+    expect grid.neighbor(route[i - 1], arrows[arrow]) == route[i]
+  }
+}
+
+test "a cup that crosses a pond says what happened there" {
+  var player = Player.new()
+  player.go_to(
+    grid.all_cells.first_where(cell => player.app.survey.site.drainage.is_pond(cell))
+      else panic("hills 1 has a pond")
+  )
+  player.press("c")
+  player.wait_for_water()
+  expect player.sees("hollow")
+}
+
+test "cups that are poured in a hurry all leave their answers, until they run out" {
+  var player = Player.new()
+  player.go_to(cell_at(5, 10))
+  player.press("cl".repeat(10) + "c")
+  expect player.sees("no cups left")
+  player.wait_for_water()
+  for x in 5..15 {
+    expect player.marks_on(cell_at(x, 10)).replace("○", "") is "Y" | "N"
+  }
 }
