@@ -1,7 +1,9 @@
 // The state of the interface, and what the learner can do to it.
-import ./grid { Direction }
+import ./grid { Cell, Direction }
 import ./relief { Relief }
+import ./score { Score, Verdict }
 import ./site { Site }
+import ./storm { Storm }
 import ./survey { Cup, Refusal, Survey }
 
 // What the learner is told about her last action.
@@ -15,6 +17,8 @@ pub type App {
   pub readonly relief: Frozen<Relief>,
   pub readonly notice: Notice? = none,
   pub readonly pouring: Pouring? = none,
+  // This is none again once the storm has passed.
+  pub readonly storm: Storm? = none,
 }
 
 pub fn App.new(seed: u32) -> App {
@@ -47,10 +51,50 @@ pub fn App.pour(edit self) {
   @pouring = Pouring { cup }
 }
 
-pub fn App.is_animating(self) -> Bool { @pouring is not none }
+// The cups whose whole trails are on the map. After the storm, a trail only stays until her next
+// key.
+pub fn App.finished_cups(self) -> List<Cup> {
+  if @survey.outcome is none {
+    return @survey.cups.filter(cup => cup.source != @pouring?.cup.source)
+  }
+
+  if @notice is some(:cup_ran(cup)) { [cup] } else { [] }
+}
+
+pub fn App.close_loop(edit self) {
+  @notice = none
+  @survey.close_loop() catch refusal {
+    @notice = :refused(refusal)
+    return
+  }
+
+  @pouring = none
+  @storm = Storm.new(@survey.site)
+}
+
+pub fn App.skip_storm(edit self) { @storm = none }
+
+// The score, which is kept back while the storm is running.
+pub fn App.final_score(self) -> Score? {
+  if @storm is none { @survey.outcome?.score } else { none }
+}
+
+// What the storm has shown about this cell so far.
+pub fn App.verdict(self, cell: Cell) -> Verdict? {
+  outcome = try @survey.outcome
+  if @storm is some(storm) and not storm.is_decided(cell) { return none }
+  score.verdict(outcome.enclosed[cell], outcome.catchment[cell])
+}
+
+pub fn App.is_animating(self) -> Bool { @pouring is not none or @storm is not none }
 
 // Moves the running water on by one cell.
 pub fn App.tick(edit self) {
+  if edit @storm is some(storm) {
+    storm.tick()
+    if storm.is_over() { @storm = none }
+  }
+
   if edit @pouring is some(pouring) {
     pouring.step += 1
     if pouring.step == pouring.cup.route.size {

@@ -3,7 +3,9 @@ import extra/tui { Frame, Style }
 import ./app { App }
 import ./grid { Cell }
 import ./marks { Mark }
+import ./paint { Paint }
 import ./rope
+import ./score { Verdict }
 import ./survey { Survey }
 
 // At most one mark for each cell. A later mark replaces an earlier one.
@@ -13,12 +15,14 @@ const empty_layer: Layer = [none; grid.cell_count]
 
 pub fn draw(edit frame: Frame, app: App) {
   gear = gear_marks(app.survey)
-  water = cup_marks(app)
+  water = water_marks(app)
   for cell in grid.all_cells {
     shown = marks_on(cell == app.survey.walker, gear[cell], water[cell])
+    verdict = app.verdict(cell)
     for side in 0..2 {
       (x, y) = (2 * grid.column(cell) + side, grid.row(cell))
-      (upper, lower) = app.relief.half(cell, side)
+      (top, bottom) = app.relief.half(cell, side)
+      (upper, lower) = (weathered(top, app, verdict), weathered(bottom, app, verdict))
       if shown.get(side) is some(mark) {
         frame.put(x, y, mark.glyph, mark.style(upper.mix(lower, 0.5)))
       } else {
@@ -26,6 +30,12 @@ pub fn draw(edit frame: Frame, app: App) {
       }
     }
   }
+}
+
+// Land is dark under the clouds, until the storm gives it a color.
+fn weathered(ground: Paint, app: App, verdict: Verdict?) -> Paint {
+  if verdict is some(known) { return marks.stained(ground, known) }
+  if app.storm is none { ground } else { ground.mix(paint.black, 0.45) }
 }
 
 // A cell has room for two marks. She hides her gear, and not the water that she's watching.
@@ -40,12 +50,14 @@ fn marks_on(is_walker: Bool, gear: Mark?, water: Mark?) -> List<Mark> {
 // The rope's loose end shows where it would lie if she tied it where she stands.
 fn gear_marks(survey: Survey) -> Layer {
   var layer = empty_layer
-  for cell in rope.stretch(survey.last_post(), survey.walker) {
-    if cell != survey.walker { layer[cell] = :loose_rope }
-  }
+  if survey.outcome is none {
+    for cell in rope.stretch(survey.last_post(), survey.walker) {
+      if cell != survey.walker { layer[cell] = :loose_rope }
+    }
 
-  for cell, is_roped in rope.along([survey.site.gauge] + survey.flags) {
-    if is_roped { layer[cell] = :rope }
+    mark_area(edit layer, rope.along([survey.site.gauge] + survey.flags), :rope)
+  } else {
+    mark_area(edit layer, rope.around(survey.site.gauge, survey.flags), :rope)
   }
 
   for flag in survey.flags { layer[flag] = :flag }
@@ -53,10 +65,22 @@ fn gear_marks(survey: Survey) -> Layer {
   layer
 }
 
-// Each cup leaves a trail, and its answer where it was poured. A running cup has no answer yet.
-fn cup_marks(app: App) -> Layer {
+// Each cup leaves a trail, and its answer where it was poured. A running cup has no answer yet. The
+// storm washes those away, and marks her mistakes.
+fn water_marks(app: App) -> Layer {
   var layer = empty_layer
-  finished = app.survey.cups.filter(cup => cup.source != app.pouring?.cup.source)
+  if app.storm is some(storm) {
+    mark_area(edit layer, storm.rain(), :rain)
+    mark_area(edit layer, storm.drops(), :runoff)
+  }
+
+  for cell in grid.all_cells {
+    if app.verdict(cell) is some(verdict) and marks.for_verdict(verdict) is some(mark) {
+      layer[cell] = mark
+    }
+  }
+
+  finished = app.finished_cups()
   for cup in finished { mark_trail(edit layer, cup.route) }
   if app.pouring is some(pouring) { mark_trail(edit layer, pouring.cup.route[..=pouring.step]) }
   for cup in finished {
@@ -65,6 +89,12 @@ fn cup_marks(app: App) -> Layer {
 
   if app.pouring is some(pouring) { layer[pouring.cup.route[pouring.step]] = :drop }
   layer
+}
+
+fn mark_area(edit layer: Layer, area: grid.Area, mark: Mark) {
+  for cell in grid.all_cells {
+    if area[cell] { layer[cell] = mark }
+  }
 }
 
 fn mark_trail(edit layer: Layer, route: [Cell]) {

@@ -1,6 +1,7 @@
 // The symbols that stand on the map. Each has its own glyph, so none depends on its color.
 import extra/tui { Style }
 import ./paint { Paint, hex }
+import ./score { Verdict }
 
 const trail_ink = hex(0x03185c)
 
@@ -13,6 +14,10 @@ pub table Mark | glyph: Str | ink: Paint    | badge: Paint? {
   cup_in       | "Y"        | hex(0xffffff) | hex(0x0b46c4)
   cup_out      | "N"        | hex(0xffffff) | hex(0xa8430a)
   drop         | "♦"        | hex(0xffffff) | hex(0x0b46c4)
+  rain         | "/"        | trail_ink     | none
+  runoff       | "•"        | trail_ink     | none
+  wrong        | "x"        | hex(0x2b0000) | none
+  missed       | "+"        | hex(0x2b1800) | none
   to_north     | "↑"        | trail_ink     | none
   to_east      | "→"        | trail_ink     | none
   to_south     | "↓"        | trail_ink     | none
@@ -40,4 +45,20 @@ pub table trail(dx: Int, dy: Int) -> Mark {
 pub fn Mark.style(self, ground: Paint) -> Style {
   ink = if @badge is none and ground.is_dark() { @ink.mix(paint.white, 0.85) } else { @ink }
   Style { color: ink.color(), background: (@badge else ground).color(), bold: true }
+}
+
+// The storm's color for a cell, which lets some of the relief show through.
+pub fn stained(ground: Paint, verdict: Verdict) -> Paint {
+  match verdict {
+    :correct => ground.mix(hex(0x2aa9e0), 0.55)
+    :wrong => ground.mix(hex(0xff3b30), 0.8)
+    :missed => ground.mix(hex(0xffc400), 0.85)
+    :outside => ground.mix(hex(0x303030), 0.5)
+  }
+}
+
+pub table for_verdict(verdict: Verdict) -> Mark? {
+  :wrong               => :wrong
+  :missed              => :missed
+  :correct or :outside => none
 }

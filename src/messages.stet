@@ -1,5 +1,6 @@
 // What the two lines under the map say.
 import ./app { App }
+import ./score { Score }
 import ./site { Site }
 import ./survey { Cup, Refusal, Survey }
 
@@ -9,6 +10,9 @@ pub fn current(app: App) -> Text {
     some(:flag_pulled) => "Your latest flag is back in the bundle."
     some(:cup_ran(cup)) => describe_cup(cup, app.survey.site)
     none if app.pouring is not none => "Watch where the water runs."
+    none if app.storm is some(storm) =>
+      "A drop falls on every cell. Drops counted at the gauge: {storm.drops_gauged()}"
+    none if app.final_score() is some(score) => "{summary(score)}\n{lesson(score)}"
     none => advice(app.survey)
   }
 }
@@ -16,8 +20,22 @@ pub fn current(app: App) -> Text {
 fn advice(survey: Survey) -> Str {
   if survey.flags.is_empty() {
     "Fence in all the land whose rain runs past the gauge (G). Climb the slope beside it, and plant a flag wherever the ridge bends."
+  } else if survey.reason_not_to_close() is none {
+    "You're back at the gauge. Press Enter to close your loop and call the storm."
   } else {
     "Follow the high ground that parts your stream from its neighbors, and come back down to the gauge on its other side."
+  }
+}
+
+pub fn summary(score: Score) -> Text {
+  "{score.correct} correctly enclosed, {score.wrong} wrongly enclosed, {score.missed} missed. Match: {score.percent()}%"
+}
+
+fn lesson(score: Score) -> Str {
+  if score.percent() == 100 {
+    "That's the watershed, cell for cell. Well walked!"
+  } else {
+    "Cups are free now. Pour one on an x or a + to see where its rain went."
   }
 }
 

@@ -6,27 +6,52 @@ import ./drainage { Drainage }
 import ./grid { Cell }
 import ./marks { Mark }
 import ./relief
+import ./score { Score, Verdict }
 
 const heading = Style { bold: true }
 
 pub fn show(app: App) {
   ui.label("Hills {app.survey.site.seed}", style: heading)
   ui.label("Flags left {app.survey.flags_left()}")
-  ui.label("Cups left  {app.survey.cups_left()}")
+  ui.label(
+    "Cups left  {if app.survey.outcome is none { "{app.survey.cups_left()}" } else { "plenty" }}"
+  )
   ui.label("")
   ui.label("Heights here (m)", style: heading)
   ui.canvas(
     height: :fixed(3),
     (edit frame) => draw_heights(edit frame, app.survey.site.drainage, app.survey.walker),
   )
+  ui.label("")
+  if app.final_score() is some(score) { score_card(score) }
   ui.spacer()
   legend(:walker, "you")
   legend(:gauge, "gauge")
   legend(:flag, "flag")
   legend(:rope, "rope")
-  legend(:cup_in, "ran to gauge")
-  legend(:cup_out, "ran elsewhere")
+  if app.survey.outcome is none {
+    legend(:cup_in, "ran to gauge")
+    legend(:cup_out, "ran elsewhere")
+  }
+
   height_scale()
+}
+
+fn score_card(score: Score) {
+  ui.label("Match {score.percent()}%", style: heading)
+  score_line(:correct, score.correct)
+  score_line(:wrong, score.wrong)
+  score_line(:missed, score.missed)
+}
+
+fn score_line(verdict: Verdict, count: Int) {
+  ground = marks.stained(relief.tint(0.7), verdict)
+  swatch = match marks.for_verdict(verdict) {
+    some(mark) => Run { text: mark.glyph, style: mark.style(ground) }
+    none => Run { text: " ", style: Style { background: ground.color() } }
+  }
+
+  ui.styled_text([swatch, Run { text: " {verdict.name.pad_end(8)}{"{count}".pad_start(4)}" }])
 }
 
 // The levels of her own cell and its neighbors. A pond's is marked with a ~.

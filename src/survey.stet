@@ -127,10 +127,14 @@ pub fn Survey.close_loop(edit self) {
   claim if succeeds { @outcome is not none } else { identical(self, old self) }
   claim identical(self, Survey { ..old self, outcome: @outcome })
 
-  if @outcome is not none { fail Refusal.loop_is_closed }
-  if @flags.size < fewest_flags { fail Refusal.too_few_flags }
-  if @walker != @site.gauge { fail Refusal.away_from_gauge }
+  if @reason_not_to_close() is some(refusal) { fail refusal }
   @outcome = storm(@site, @flags)
+}
+
+pub fn Survey.reason_not_to_close(self) -> Refusal? {
+  if @outcome is not none { return :loop_is_closed }
+  if @flags.size < fewest_flags { return :too_few_flags }
+  if @walker != @site.gauge { :away_from_gauge } else { none }
 }
 
 // Rains on every cell, and judges the loop by where the rain goes.

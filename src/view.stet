@@ -53,10 +53,21 @@ fn field(app: App) {
     color: if is_refusal { :yellow } else { :usual },
   }))
 
-  ui.label("arrows walk  f flag  u undo  c cup  q quit", style: Style { dim: true })
+  ui.label(key_hints(app), style: Style { dim: true })
+}
+
+fn key_hints(app: App) -> Str {
+  if app.storm is not none { return "Esc skip the storm  q quit" }
+  if app.survey.outcome is not none { return "arrows walk  c cup  q quit" }
+  "arrows walk  f flag  u undo  c cup  Enter close loop  q quit"
 }
 
 fn handle_keys(edit app: App) {
+  if app.storm is not none {
+    if ui.is_pressed(:escape) { app.skip_storm() }
+    return
+  }
+
   for direction in Direction.all {
     for key in keys_to_walk(direction) {
       if ui.is_pressed(key) { app.walk(direction) }
@@ -66,4 +77,5 @@ fn handle_keys(edit app: App) {
   if ui.is_pressed(:char('f')) or ui.is_pressed(:char(' ')) { app.plant_flag() }
   if ui.is_pressed(:char('u')) or ui.is_pressed(:backspace) { app.pull_flag() }
   if ui.is_pressed(:char('c')) { app.pour() }
+  if ui.is_pressed(:enter) { app.close_loop() }
 }

@@ -27,6 +27,16 @@ fn Player.go_to(edit self, cell: Cell) {
   @render()
 }
 
+// Plants these flags, and walks back to the gauge.
+fn Player.walk_loop(edit self, flags: [Cell]) {
+  for flag in flags {
+    @go_to(flag)
+    @press("f")
+  }
+
+  @go_to(@app.survey.site.gauge)
+}
+
 fn Player.wait_a_step(edit self) {
   @session.advance(water_pace)
   @render()
@@ -181,4 +191,64 @@ test "cups that are poured in a hurry all leave their answers, until they run ou
   for x in 5..15 {
     expect player.marks_on(cell_at(x, 10)).replace("○", "") is "Y" | "N"
   }
+}
+
+test "walking the answer ends in a storm, and a perfect score" {
+  var player = Player.new()
+  player.walk_loop(player.app.survey.site.answer)
+  expect player.sees("Press Enter")
+  player.press("\r")
+  expect player.sees("/") and not player.sees("Match")
+  player.wait_for_water()
+  expect player.sees("0 wrongly enclosed, 0 missed. Match: 100%") and player.sees("Well walked")
+}
+
+test "the storm marks and counts just the cells that a rectangle got wrong or missed" {
+  var player = Player.new()
+  site = player.app.survey.site
+  (x, y) = (grid.column(site.gauge), grid.row(site.gauge))
+  player.walk_loop([cell_at(x, 12), cell_at(4, 12), cell_at(4, y)])
+  player.press("\r")
+  if each(true, false) { player.wait_for_water() } else { player.press("\x1b") }
+
+  var correct = 0, wrong = 0, missed = 0
+  for cell in grid.all_cells {
+    is_enclosed = 4 <= grid.column(cell) <= x and y <= grid.row(cell) <= 12
+    drains = site.drainage.route(cell).has(site.gauge)
+    expect player.marks_on(cell).contains("x") == (is_enclosed and not drains)
+    expect player.marks_on(cell).contains("+") == (drains and not is_enclosed)
+    if is_enclosed and drains {
+      correct += 1
+    } else if is_enclosed {
+      wrong += 1
+    } else if drains {
+      missed += 1
+    }
+  }
+
+  expect player.sees("{correct} correctly enclosed, {wrong} wrongly enclosed, {missed} missed.")
+  for (name, count) in [("correct", correct), ("x wrong", wrong), ("+ missed", missed)] {
+    expect player.frame.text()
+      .lines()
+      .any(line => line.contains(name) and line.trim_end().ends_with(" {count}"))
+  }
+}
+
+test "Enter explains why the loop can't be closed yet" {
+  var player = Player.new()
+  player.press("jf\r")
+  expect player.sees("at least two flags")
+  player.press("jf\r")
+  expect player.sees("Walk back to the gauge")
+}
+
+test "keys wait for the storm to pass, and then cups are free" {
+  var player = Player.new()
+  player.walk_loop([cell_at(5, 5), cell_at(5, 9)])
+  player.press("c\r\rjc")
+  expect player.app.survey.walker == player.app.survey.site.gauge and player.app.pouring is none
+  player.wait_for_water()
+  player.press("jc".repeat(11))
+  player.wait_for_water()
+  expect player.sees("that water") and player.sees("Cups left  plenty")
 }
