@@ -12,18 +12,24 @@ pub type Notice = refused(Refusal) | flag_pulled | cup_ran(Cup)
 // A cup whose water is still running, and how far along its route it has come.
 pub data Pouring { cup: Cup, step: Size = 0 }
 
+// How the land is drawn. Digits work on any terminal, and for any eyes.
+pub type Look = shaded | digits
+
 pub type App {
+  pub readonly look: Look,
   pub readonly survey: Survey,
   pub readonly relief: Frozen<Relief>,
   pub readonly notice: Notice? = none,
   pub readonly pouring: Pouring? = none,
   // This is none again once the storm has passed.
   pub readonly storm: Storm? = none,
+  pub readonly shows_answer: Bool = false,
+  pub shows_briefing: Bool = false,
 }
 
-pub fn App.new(seed: u32) -> App {
+pub fn App.new(seed: u32, look: Look) -> App {
   site = Site.new(seed)
-  App { relief: Frozen.of(Relief.new(site)), survey: Survey.new(site) }
+  App { look, relief: Frozen.of(Relief.new(site)), survey: Survey.new(site) }
 }
 
 pub fn App.walk(edit self, direction: Direction) {
@@ -73,6 +79,20 @@ pub fn App.close_loop(edit self) {
 }
 
 pub fn App.skip_storm(edit self) { @storm = none }
+
+pub fn App.toggle_look(edit self) {
+  @look = if @look is :shaded { :digits } else { :shaded }
+}
+
+pub fn App.toggle_answer(edit self) {
+  @notice = none
+  @shows_answer = not @shows_answer
+}
+
+pub fn App.try_again(edit self) { self = App.new(@survey.site.seed, @look) }
+
+// The hills go on in order, so a class that starts together stays together.
+pub fn App.next_hills(edit self) { self = App.new(@survey.site.seed +% 1, @look) }
 
 // The score, which is kept back while the storm is running.
 pub fn App.final_score(self) -> Score? {

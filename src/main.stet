@@ -6,7 +6,8 @@ import io
 import screen_io { ScreenIo }
 import terminal
 import extra/term_ui as ui
-import ./app { App }
+import ./app { App, Look }
+import ./messages
 import ./view
 
 // Walk the boundary of a stream's catchment, and test it with drops of rain.
@@ -39,9 +40,16 @@ fn run_on_screen(edit app: App) -> ui.Ending {
 
 fn main() -> u8 {
   options = cli.read<Options>("watershed") catch e { return cli.report(e) }
-  var app = App.new(options.hills else u32(Random.below(random_hills)))
+  look: Look = if terminal.palette(:output) is :ansi256 | :true_color { :shaded } else { :digits }
+  var app = App.new(options.hills else u32(Random.below(random_hills)), look)
+  app.shows_briefing = true
   ending = run_on_screen(edit app) catch e {
     return io.report(1, "watershed: can't use the terminal: {e}")
+  }
+
+  // The screen is gone by now, so this leaves her something to hand in.
+  if app.survey.outcome is some(outcome) {
+    Console.print("Hills {app.survey.site.seed}: {messages.summary(outcome.score)}")
   }
 
   match ending {

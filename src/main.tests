@@ -13,7 +13,7 @@ with Env = FakeEnv.new(),
 test "q quits, and the terminal is put back" {
   // If the q were lost, the program would rightly keep running.
   run_as_written()
-  Stdin.after(1s, "k")
+  Stdin.after(1s, "\rk")
   Stdin.after(2s, "q")
   expect main() == 0 and Terminal.mode is :normal
   expect Stdout.out.contains("Hills")
@@ -35,4 +35,30 @@ test "the terminal is put back after SIGTERM" {
 test "it says so if there's no terminal" {
   Terminal.attached = false
   expect main() == 1 and Log.lines.any(line => line.contains("can't use the terminal"))
+}
+
+test "the score is left on the terminal" {
+  run_as_written()
+  Env.arguments = ["1"]
+  Stdin.after(1s, "\rjflf7\r")
+  Stdin.after(20s, "q")
+  expect main() == 0
+  expect Stdout.out.contains(
+    "Hills 1: 2 correctly enclosed, 1 wrongly enclosed, 210 missed. Match: 0%\n"
+  )
+}
+
+test "hills that aren't a number in range are refused" {
+  Env.arguments = [each("alps", "-1", "4294967296")]
+  expect main() == 2 and Terminal.mode is :normal
+}
+
+test "the map is shaded only if the terminal has the colors for it" {
+  run_as_written()
+  (term, no_color, is_shaded) =
+    each(("xterm-256color", false, true), ("xterm-256color", true, false), ("linux", false, false))
+  Env.vars["TERM"] = term
+  if no_color { Env.vars["NO_COLOR"] = "1" }
+  Stdin.after(1s, "q")
+  expect main() == 0 and Stdout.out.contains("▀") == is_shaded
 }

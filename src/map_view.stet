@@ -2,11 +2,11 @@
 import extra/tui { Frame, Style }
 import ./app { App }
 import ./grid { Cell }
+import ./hills
 import ./marks { Mark }
 import ./paint { Paint }
 import ./rope
 import ./score { Verdict }
-import ./survey { Survey }
 
 // At most one mark for each cell. A later mark replaces an earlier one.
 type Layer = [Mark?; grid.cell_count]
@@ -14,22 +14,43 @@ type Layer = [Mark?; grid.cell_count]
 const empty_layer: Layer = [none; grid.cell_count]
 
 pub fn draw(edit frame: Frame, app: App) {
-  gear = gear_marks(app.survey)
+  gear = gear_marks(app)
   water = water_marks(app)
   for cell in grid.all_cells {
     shown = marks_on(cell == app.survey.walker, gear[cell], water[cell])
-    verdict = app.verdict(cell)
-    for side in 0..2 {
-      (x, y) = (2 * grid.column(cell) + side, grid.row(cell))
-      (top, bottom) = app.relief.half(cell, side)
-      (upper, lower) = (weathered(top, app, verdict), weathered(bottom, app, verdict))
-      if shown.get(side) is some(mark) {
-        frame.put(x, y, mark.glyph, mark.style(upper.mix(lower, 0.5)))
-      } else {
-        frame.put(x, y, "▀", Style { color: upper.color(), background: lower.color() })
-      }
+    match app.look {
+      :shaded => draw_shaded(edit frame, app, cell, shown)
+      :digits => draw_digit(edit frame, app, cell, shown)
     }
   }
+}
+
+fn draw_shaded(edit frame: Frame, app: App, cell: Cell, shown: [Mark]) {
+  verdict = app.verdict(cell)
+  for side in 0..2 {
+    (x, y) = (2 * grid.column(cell) + side, grid.row(cell))
+    (top, bottom) = app.relief.half(cell, side)
+    (upper, lower) = (weathered(top, app, verdict), weathered(bottom, app, verdict))
+    if shown.get(side) is some(mark) {
+      frame.put(x, y, mark.glyph, mark.style(upper.mix(lower, 0.5)))
+    } else {
+      frame.put(x, y, "▀", Style { color: upper.color(), background: lower.color() })
+    }
+  }
+}
+
+// The digit runs from 0 in the valleys to 9 on the summits, and water has a ~ before it.
+fn draw_digit(edit frame: Frame, app: App, cell: Cell, shown: [Mark]) {
+  site = app.survey.site
+  (x, y) = (2 * grid.column(cell), grid.row(cell))
+  if site.streams[cell] or site.drainage.is_pond(cell) {
+    frame.put(x, y, "~", Style { color: :blue, bold: true })
+  }
+
+  digit = 10 * (site.drainage.level(cell) - hills.lowest) / (hills.highest - hills.lowest + 1)
+  color: tui.Color = if app.verdict(cell) is some(:correct) { :cyan } else { :usual }
+  frame.put(x + 1, y, "{digit}", Style { color, dim: digit < 4, bold: digit > 6 })
+  for side, mark in shown { frame.put(x + side, y, mark.glyph, mark.plain_style()) }
 }
 
 // Land is dark under the clouds, until the storm gives it a color.
@@ -48,19 +69,21 @@ fn marks_on(is_walker: Bool, gear: Mark?, water: Mark?) -> List<Mark> {
 }
 
 // The rope's loose end shows where it would lie if she tied it where she stands.
-fn gear_marks(survey: Survey) -> Layer {
+fn gear_marks(app: App) -> Layer {
+  survey = app.survey
+  flags = if app.shows_answer { survey.site.answer } else { survey.flags }
   var layer = empty_layer
   if survey.outcome is none {
     for cell in rope.stretch(survey.last_post(), survey.walker) {
       if cell != survey.walker { layer[cell] = :loose_rope }
     }
 
-    mark_area(edit layer, rope.along([survey.site.gauge] + survey.flags), :rope)
+    mark_area(edit layer, rope.along([survey.site.gauge] + flags), :rope)
   } else {
-    mark_area(edit layer, rope.around(survey.site.gauge, survey.flags), :rope)
+    mark_area(edit layer, rope.around(survey.site.gauge, flags), :rope)
   }
 
-  for flag in survey.flags { layer[flag] = :flag }
+  for flag in flags { layer[flag] = :flag }
   layer[survey.site.gauge] = :gauge
   layer
 }

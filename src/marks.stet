@@ -5,27 +5,27 @@ import ./score { Verdict }
 
 const trail_ink = hex(0x03185c)
 
-pub table Mark | glyph: Str | ink: Paint    | badge: Paint? {
-  walker       | "@"        | hex(0xffffff) | hex(0x111111)
-  gauge        | "G"        | hex(0x111111) | hex(0xffe033)
-  flag         | "⚑"        | hex(0xffffff) | hex(0x7a1fa2)
-  rope         | "●"        | hex(0x4a0d6b) | none
-  loose_rope   | "○"        | hex(0x4a0d6b) | none
-  cup_in       | "Y"        | hex(0xffffff) | hex(0x0b46c4)
-  cup_out      | "N"        | hex(0xffffff) | hex(0xa8430a)
-  drop         | "♦"        | hex(0xffffff) | hex(0x0b46c4)
-  rain         | "/"        | trail_ink     | none
-  runoff       | "•"        | trail_ink     | none
-  wrong        | "x"        | hex(0x2b0000) | none
-  missed       | "+"        | hex(0x2b1800) | none
-  to_north     | "↑"        | trail_ink     | none
-  to_east      | "→"        | trail_ink     | none
-  to_south     | "↓"        | trail_ink     | none
-  to_west      | "←"        | trail_ink     | none
-  to_northeast | "↗"        | trail_ink     | none
-  to_southeast | "↘"        | trail_ink     | none
-  to_southwest | "↙"        | trail_ink     | none
-  to_northwest | "↖"        | trail_ink     | none
+pub table Mark | glyph: Str | ink: Paint    | badge: Paint? | plain_ink: tui.Color {
+  walker       | "@"        | hex(0xffffff) | hex(0x111111) | :usual
+  gauge        | "G"        | hex(0x111111) | hex(0xffe033) | :yellow
+  flag         | "⚑"        | hex(0xffffff) | hex(0x7a1fa2) | :magenta
+  rope         | "●"        | hex(0x4a0d6b) | none          | :magenta
+  loose_rope   | "○"        | hex(0x4a0d6b) | none          | :magenta
+  cup_in       | "Y"        | hex(0xffffff) | hex(0x0b46c4) | :cyan
+  cup_out      | "N"        | hex(0xffffff) | hex(0xa8430a) | :red
+  drop         | "♦"        | hex(0xffffff) | hex(0x0b46c4) | :cyan
+  rain         | "/"        | trail_ink     | none          | :cyan
+  runoff       | "•"        | trail_ink     | none          | :cyan
+  wrong        | "x"        | hex(0x2b0000) | none          | :red
+  missed       | "+"        | hex(0x2b1800) | none          | :yellow
+  to_north     | "↑"        | trail_ink     | none          | :cyan
+  to_east      | "→"        | trail_ink     | none          | :cyan
+  to_south     | "↓"        | trail_ink     | none          | :cyan
+  to_west      | "←"        | trail_ink     | none          | :cyan
+  to_northeast | "↗"        | trail_ink     | none          | :cyan
+  to_southeast | "↘"        | trail_ink     | none          | :cyan
+  to_southwest | "↙"        | trail_ink     | none          | :cyan
+  to_northwest | "↖"        | trail_ink     | none          | :cyan
 }
 
 // The mark that water leaves as it runs to a neighboring cell.
@@ -45,6 +45,11 @@ pub table trail(dx: Int, dy: Int) -> Mark {
 pub fn Mark.style(self, ground: Paint) -> Style {
   ink = if @badge is none and ground.is_dark() { @ink.mix(paint.white, 0.85) } else { @ink }
   Style { color: ink.color(), background: (@badge else ground).color(), bold: true }
+}
+
+// For the map of digits, which keeps to the terminal's own colors.
+pub fn Mark.plain_style(self) -> Style {
+  Style { color: @plain_ink, bold: true, reverse: @badge is not none or self is :wrong | :missed }
 }
 
 // The storm's color for a cell, which lets some of the relief show through.

@@ -12,6 +12,7 @@ pub fn current(app: App) -> Text {
     none if app.pouring is not none => "Watch where the water runs."
     none if app.storm is some(storm) =>
       "A drop falls on every cell. Drops counted at the gauge: {storm.drops_gauged()}"
+    none if app.shows_answer => "This loop of {app.survey.site.answer.size} flags would have scored 100%. The colors are still for your own."
     none if app.final_score() is some(score) => "{summary(score)}\n{lesson(score)}"
     none => advice(app.survey)
   }

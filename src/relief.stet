@@ -11,8 +11,8 @@ pub const water = hex(0x2f7fd6)
 
 // From the valleys to the summits. They get steadily lighter, so ridges stand out to any eye.
 const tints = [
-  hex(0x2c5a3c),
-  hex(0x41773f),
+  hex(0x1b6428),
+  hex(0x40803a),
   hex(0x6f9a4b),
   hex(0xa9b661),
   hex(0xd9c385),

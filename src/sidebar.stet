@@ -1,10 +1,11 @@
 // The field notes beside the map.
 import extra/term_ui as ui
 import extra/tui { Frame, Run, Style }
-import ./app { App }
+import ./app { App, Look }
 import ./drainage { Drainage }
 import ./grid { Cell }
 import ./marks { Mark }
+import ./paint { Paint }
 import ./relief
 import ./score { Score, Verdict }
 
@@ -13,9 +14,8 @@ const heading = Style { bold: true }
 pub fn show(app: App) {
   ui.label("Hills {app.survey.site.seed}", style: heading)
   ui.label("Flags left {app.survey.flags_left()}")
-  ui.label(
-    "Cups left  {if app.survey.outcome is none { "{app.survey.cups_left()}" } else { "plenty" }}"
-  )
+  cups = if app.survey.outcome is none { "{app.survey.cups_left()}" } else { "plenty" }
+  ui.label("Cups left  {cups}")
   ui.label("")
   ui.label("Heights here (m)", style: heading)
   ui.canvas(
@@ -23,35 +23,39 @@ pub fn show(app: App) {
     (edit frame) => draw_heights(edit frame, app.survey.site.drainage, app.survey.walker),
   )
   ui.label("")
-  if app.final_score() is some(score) { score_card(score) }
+  if app.final_score() is some(score) { score_card(app.look, score) }
   ui.spacer()
-  legend(:walker, "you")
-  legend(:gauge, "gauge")
-  legend(:flag, "flag")
-  legend(:rope, "rope")
+  legend(app.look, :walker, "you")
+  legend(app.look, :gauge, "gauge")
+  legend(app.look, :flag, "flag")
+  legend(app.look, :rope, "rope")
   if app.survey.outcome is none {
-    legend(:cup_in, "ran to gauge")
-    legend(:cup_out, "ran elsewhere")
+    legend(app.look, :cup_in, "ran to gauge")
+    legend(app.look, :cup_out, "ran elsewhere")
   }
 
-  height_scale()
+  if app.look is :shaded { height_scale() } else { ui.label("0 low  9 high") }
 }
 
-fn score_card(score: Score) {
+fn score_card(look: Look, score: Score) {
   ui.label("Match {score.percent()}%", style: heading)
-  score_line(:correct, score.correct)
-  score_line(:wrong, score.wrong)
-  score_line(:missed, score.missed)
+  score_line(look, :correct, score.correct)
+  score_line(look, :wrong, score.wrong)
+  score_line(look, :missed, score.missed)
 }
 
-fn score_line(verdict: Verdict, count: Int) {
+fn score_line(look: Look, verdict: Verdict, count: Int) {
   ground = marks.stained(relief.tint(0.7), verdict)
   swatch = match marks.for_verdict(verdict) {
-    some(mark) => Run { text: mark.glyph, style: mark.style(ground) }
-    none => Run { text: " ", style: Style { background: ground.color() } }
+    some(mark) => sample(look, mark, ground)
+    none => Run {
+      text: " ",
+      style: Style { background: if look is :shaded { ground.color() } else { :cyan } },
+    }
   }
 
-  ui.styled_text([swatch, Run { text: " {verdict.name.pad_end(8)}{"{count}".pad_start(4)}" }])
+  number = "{count}".pad_start(4)
+  ui.styled_text([swatch, Run { text: " {verdict.name.pad_end(8)}{number}" }])
 }
 
 // The levels of her own cell and its neighbors. A pond's is marked with a ~.
@@ -70,11 +74,15 @@ fn reading(drainage: Drainage, cell: Cell) -> Text {
   "{if drainage.is_pond(cell) { "~" } else { " " }}{drainage.level(cell)} "
 }
 
-fn legend(mark: Mark, meaning: Str) {
-  ui.styled_text([
-    Run { text: mark.glyph, style: mark.style(relief.tint(0.7)) },
-    Run { text: " {meaning}" },
-  ])
+fn legend(look: Look, mark: Mark, meaning: Str) {
+  ui.styled_text([sample(look, mark, relief.tint(0.7)), Run { text: " {meaning}" }])
+}
+
+fn sample(look: Look, mark: Mark, ground: Paint) -> Run {
+  Run {
+    text: mark.glyph,
+    style: if look is :shaded { mark.style(ground) } else { mark.plain_style() },
+  }
 }
 
 fn height_scale() {

@@ -2,6 +2,7 @@
 import extra/term_ui as ui
 import extra/tui { Key, Style }
 import ./app { App }
+import ./briefing
 import ./grid { Direction }
 import ./map_view
 import ./messages
@@ -36,6 +37,7 @@ pub fn show(edit app: App) {
       ui.column(height: :fill, padding: margins, () => field(app))
       handle_keys(edit app)
       if app.is_animating() and ui.every("water", water_pace) { app.tick() }
+      if app.shows_briefing { briefing_dialog(edit app) }
     }
   })
 
@@ -56,10 +58,25 @@ fn field(app: App) {
   ui.label(key_hints(app), style: Style { dim: true })
 }
 
+// A dialog takes every key, so it has to handle q itself.
+fn briefing_dialog(edit app: App) {
+  ui.dialog("briefing", "Walk the Watershed", width: :fixed(74), () => {
+    briefing.show()
+    for key in [Key.enter, :escape, :char(' '), :char('?')] {
+      if ui.is_pressed(key) { app.shows_briefing = false }
+    }
+
+    if ui.is_pressed(:char('q')) { ui.quit() }
+  })
+}
+
 fn key_hints(app: App) -> Str {
   if app.storm is not none { return "Esc skip the storm  q quit" }
-  if app.survey.outcome is not none { return "arrows walk  c cup  q quit" }
-  "arrows walk  f flag  u undo  c cup  Enter close loop  q quit"
+  if app.survey.outcome is not none {
+    return "arrows walk  c cup  a answer  r retry  n next hills  v view  ? help  q quit"
+  }
+
+  "arrows walk  f flag  u undo  c cup  Enter close loop  v view  ? help  q quit"
 }
 
 fn handle_keys(edit app: App) {
@@ -78,4 +95,13 @@ fn handle_keys(edit app: App) {
   if ui.is_pressed(:char('u')) or ui.is_pressed(:backspace) { app.pull_flag() }
   if ui.is_pressed(:char('c')) { app.pour() }
   if ui.is_pressed(:enter) { app.close_loop() }
+  if ui.is_pressed(:char('v')) { app.toggle_look() }
+  if ui.is_pressed(:char('?')) { app.shows_briefing = true }
+
+  // These wait for the score, so that a stray key can't spoil a loop or throw it away.
+  if app.survey.outcome is not none {
+    if ui.is_pressed(:char('a')) { app.toggle_answer() }
+    if ui.is_pressed(:char('r')) { app.try_again() }
+    if ui.is_pressed(:char('n')) { app.next_hills() }
+  }
 }

@@ -5,7 +5,7 @@ import ./grid { Cell, cell_at }
 type Player { app: App, session: ui.Session, frame: tui.Frame = tui.Frame.new((0, 0)) }
 
 fn Player.new(seed: u32 = 1, size: (Int, Int) = (80, 24)) -> Player {
-  var player = Player { app: App.new(seed), session: ui.Session.new(size) }
+  var player = Player { app: App.new(seed, :shaded), session: ui.Session.new(size) }
   player.render()
   player
 }
@@ -207,6 +207,7 @@ test "the storm marks and counts just the cells that a rectangle got wrong or mi
   var player = Player.new()
   site = player.app.survey.site
   (x, y) = (grid.column(site.gauge), grid.row(site.gauge))
+  player.press(each("", "v"))
   player.walk_loop([cell_at(x, 12), cell_at(4, 12), cell_at(4, y)])
   player.press("\r")
   if each(true, false) { player.wait_for_water() } else { player.press("\x1b") }
@@ -251,4 +252,71 @@ test "keys wait for the storm to pass, and then cups are free" {
   player.press("jc".repeat(11))
   player.wait_for_water()
   expect player.sees("that water") and player.sees("Cups left  plenty")
+}
+
+fn Player.after_storm(seed: u32) -> Player {
+  var player = Player.new(seed)
+  player.press("cjflf7\r")
+  player.press("\x1b")
+  player
+}
+
+fn Player.flags_shown(self) -> Set<Cell> {
+  Set.of(grid.all_cells.filter(cell => @marks_on(cell).contains("⚑")))
+}
+
+test "after the storm, a shows a perfect loop and then her own again" {
+  var player = Player.after_storm(1)
+  player.press("a")
+  expect player.flags_shown() == Set.of(player.app.survey.site.answer)
+  player.press("a")
+  expect player.flags_shown() == Set.of(player.app.survey.flags)
+}
+
+test "after the storm, r and n start afresh" {
+  (seed, key, next) = each((u32(1), "r", u32(1)), (1, "n", 2), (4294967295, "n", 0))
+  var player = Player.after_storm(seed)
+  player.press("ac{key}")
+  expect player.frame.text() == Player.new(next).frame.text()
+}
+
+test "before the storm, nothing gives the answer away or throws her loop away" {
+  var player = Player.new()
+  player.press("jfj")
+  before = player.frame.text()
+  player.press("arn")
+  expect player.frame.text() == before
+}
+
+test "v shows each cell's height as a digit, and that lasts to the next hills" {
+  var player = Player.after_storm(1)
+  player.press("vn")
+  site = player.app.survey.site
+  for cell in grid.all_cells {
+    if cell == site.gauge { continue }
+    is_wet = site.streams[cell] or site.drainage.is_pond(cell)
+    expect player.marks_on(cell)
+      == "{if is_wet { "~" } else { " " }}{site.drainage.level(cell) / 50 - 2}"
+  }
+
+  player.press("v")
+  expect player.frame.text() == Player.new(2).frame.text()
+}
+
+test "the briefing fits, holds her still, and closes without closing her loop" {
+  var player = Player.new()
+  player.press("jflf7")
+  before = player.frame.text()
+  player.press("?jfc")
+  expect player.sees("A catchment is")
+    and player.sees("Press Enter to go on")
+    and not player.sees("…")
+  player.press(each("\r", " ", "?", "\x1b"))
+  expect player.frame.text() == before
+}
+
+test "q quits from the briefing" {
+  var player = Player.new()
+  player.press("?q")
+  expect player.session.has_quit()
 }

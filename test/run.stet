@@ -1,6 +1,4 @@
-// Types into the built program, PROGRAM, on a terminal of its own, and checks what it draws.
-//
-// Keep this to starting, a key or two and quitting. Test whole screens with a ui.Session.
+// Plays one short exercise in the built program, PROGRAM, on a terminal of its own.
 import exec
 import net
 import settings
@@ -28,9 +26,13 @@ fn main() {
   :started(child) = exec.start("{program} 1", options) else panic("it didn't start")
   terminal = Exec.stream(child, :input) else panic("it has no terminal")
   var screen = tui.Pane.new(80, 24, 0)
+  wait_for(terminal, edit screen, "Press Enter to go on")
+  terminal.add("\r".bytes)
   wait_for(terminal, edit screen, "@G")
-  terminal.add("k".repeat(21).bytes)
-  wait_for(terminal, edit screen, "edge of the map")
+  terminal.add("jc".bytes)
+  wait_for(terminal, edit screen, "Yes: that water ran past the gauge")
+  terminal.add("flf7\r".bytes)
+  wait_for(terminal, edit screen, "2 correctly enclosed, 1 wrongly enclosed, 210 missed.")
   terminal.add("q".bytes)
 
   // Read to the end, since it can't end while the terminal's buffer is full.
