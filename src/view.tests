@@ -320,3 +320,37 @@ test "q quits from the briefing" {
   player.press("?q")
   expect player.session.has_quit()
 }
+
+// Loops seldom close by chance, so going home is a move of its own.
+type Move = key(u8) | wait | go_to(Cell) | close_loop | resize(u8, u8)
+
+test "any play keeps the screen whole" (seed: u32, moves: List<Move>) {
+  set_time_limit(120s)
+  var player = Player.new(seed)
+  for move in moves {
+    match move {
+      :key(choice) => {
+        events = player.session.active_events()
+        player.session.send_event(events[choice % events.size])
+      }
+      :wait => player.session.advance(water_pace)
+      :go_to(cell) => {
+        player.go_to(cell)
+        player.press("fc")
+      }
+      :close_loop => {
+        player.go_to(player.app.survey.site.gauge)
+        player.press("\r")
+      }
+      :resize(columns, rows) => {
+        player.session.resize((Int(columns), Int(rows)))
+        player.render()
+        player.session.resize((80, 24))
+      }
+    }
+
+    player.render()
+    expect not player.sees("…")
+    expect player.app.shows_briefing or player.marks_on(player.app.survey.walker).starts_with("@")
+  }
+}
