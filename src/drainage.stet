@@ -39,6 +39,7 @@ fn lowest_around(surface: Surface, cell: Cell) -> Elevation {
 
 // Floods the whole map, and then lets the water down until it can fall no further.
 pub fn Drainage.new(heights: Heights) -> Drainage {
+  claim terminates
   claim result.heights == heights
 
   var surface: Surface = [0; cell_count]
@@ -50,10 +51,13 @@ pub fn Drainage.new(heights: Heights) -> Drainage {
 
   var is_falling = true
   while is_falling {
+    decreases surface.sum() + Int(is_falling)
     invariant covers(surface, heights) and has_no_pit(surface)
 
+    spec volume = surface.sum()
     is_falling = false
     for cell in 0..cell_count {
+      invariant surface.sum() + Int(is_falling) <= volume
       invariant covers(surface, heights) and has_no_pit(surface)
 
       if let_down(edit surface, heights, cell) { is_falling = true }
@@ -73,6 +77,7 @@ fn flooded(heights: Heights, cell: Cell) -> Elevation {
 fn let_down(edit surface: Surface, heights: Heights, cell: Cell) -> Bool {
   proved require covers(surface, heights), has_no_pit(surface)
   claim covers(surface, heights) and has_no_pit(surface)
+  claim surface.sum() + Int(result) <= (old surface).sum()
 
   if is_on_edge(cell) { return false }
   settled = max(heights[cell] * tilts_per_meter, lowest_around(surface, cell) + 1)
