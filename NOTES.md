@@ -12,3 +12,19 @@
 5. The score's three counts are exact, and it says 100% only if no cell is wrong or missed.
 6. I never get more cups or flags than I was given, and a key that's refused costs me nothing.
 7. Every map can be solved perfectly with the flags in my bundle.
+
+## Other rules
+- Water runs to the steepest of a cell's eight neighbors, where a diagonal is √2 times as far. Equal slopes go to the neighbor that's nearer a way off its flat, and then in the order N, E, S, W, NE, SE, SW, NW.
+- Water that reaches a cell on the map's edge has left the map.
+- A hollow shows as a pond, and the sidebar gives its water level with a `~`. Lower neighbors are dimmed there.
+- A stream shows where the rain of at least 14 cells has gathered.
+- The gauge is on dry ground, and its catchment has 130 to 240 cells, counting its own.
+- Hills are numbered from 0 to 4294967295, and the next after the last is 0. Random ones are below 10000.
+- Walking is free, and nothing blocks it but the map's edge.
+- A flag can't be planted on the gauge, or twice running on one cell. A loop needs at least two.
+- A rope may cross itself. All the land that it fences in is enclosed.
+- Pouring again on a tested cell replays that cup, and costs nothing.
+- The match is correct ÷ (correct + wrong + missed), rounded down.
+- While the storm runs, only Esc and `q` work. In a window that's too small, only `q` does, and the water waits.
+- The map starts as digits if the terminal has fewer than 256 colors, or NO_COLOR is set.
+- Nothing is saved.
