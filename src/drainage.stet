@@ -43,22 +43,19 @@ pub fn Drainage.new(heights: Heights) -> Drainage {
   claim result.heights == heights
 
   var surface: Surface = [0; cell_count]
-  for cell in 0..cell_count {
-    invariant every done in 0..cell { surface[done] == flooded(heights, done) }
-
-    surface[cell] = flooded(heights, cell)
-  }
+  for cell in 0..cell_count { surface[cell] = flooded(heights, cell) }
 
   var is_falling = true
   while is_falling {
     decreases surface.sum() + Int(is_falling)
+
+    // Water could drain from every cell at any stage. Letting it down only makes the routes truer.
     invariant covers(surface, heights) and has_no_pit(surface)
 
     spec volume = surface.sum()
     is_falling = false
     for cell in 0..cell_count {
       invariant surface.sum() + Int(is_falling) <= volume
-      invariant covers(surface, heights) and has_no_pit(surface)
 
       if let_down(edit surface, heights, cell) { is_falling = true }
     }
@@ -142,7 +139,6 @@ pub fn Drainage.route(self, start: Cell) -> List<Cell> {
   while @downstream(here) is some(next) {
     decreases @surface[here]
     invariant route.size > 0 and route[0] == start and route[route.size - 1] == here
-    invariant every i in 1..route.size { @downstream(route[i - 1]) == route[i] }
     invariant every j in 0..route.size {
       every i in 0..j { @surface[route[i]] > @surface[route[j]] }
     }

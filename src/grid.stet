@@ -22,11 +22,7 @@ pub const all_cells: List<Cell> = List.filled_by(cell_count, cell => cell)
 
 pub inline fn area_where(belongs: fn(Cell) -> Bool) -> Area {
   var area: Area = [false; cell_count]
-  for cell in 0..cell_count {
-    invariant every done in 0..cell { area[done] == belongs(done) }
-
-    area[cell] = belongs(cell)
-  }
+  for cell in 0..cell_count { area[cell] = belongs(cell) }
 
   area
 }

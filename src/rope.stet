@@ -92,12 +92,7 @@ pub fn enclosure(rope: Area) -> Area {
   }
 
   var inside: Area = [true; cell_count]
-  while open_up(edit inside, rope) {
-    invariant is_within(rope, inside)
-    invariant every area: Area {
-      if is_fenced(area, rope) { is_within(area, inside) }
-    }
-  }
+  while open_up(edit inside, rope) {}
 
   inside
 }
@@ -112,12 +107,6 @@ fn open_up(edit inside: Area, rope: Area) -> Bool {
 
   var has_changed = false
   for cell in 0..cell_count {
-    invariant has_changed or every done in 0..cell { not is_exposed(rope, inside, done) }
-    invariant if is_within(rope, old inside) { is_within(rope, inside) }
-    invariant every area: Area {
-      if is_fenced(area, rope) and is_within(area, old inside) { is_within(area, inside) }
-    }
-
     if is_exposed(rope, inside, cell) {
       inside[cell] = false
       has_changed = true

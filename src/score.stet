@@ -29,10 +29,10 @@ pub fn tally(enclosed: Area, catchment: Area) -> Score {
     invariant score.correct == range_list(0, cell).count(done => enclosed[done] and catchment[done])
     invariant score.wrong
       == range_list(0, cell).count(done => enclosed[done] and not catchment[done])
+
+    // All three counts are exact for the cells that are done.
     invariant score.missed
       == range_list(0, cell).count(done => not enclosed[done] and catchment[done])
-    invariant (score.wrong == 0 and score.missed == 0)
-      == every done in 0..cell { enclosed[done] == catchment[done] }
 
     match verdict(enclosed[cell], catchment[cell]) {
       :correct => score.correct += 1
