@@ -1,3 +1,6 @@
+import codec
+import sha256
+
 // A plain model of a catchment, which spreads upstream from the gauge and never asks for a route.
 fn land_upstream(site: Site) -> Set<Cell> {
   var found = Set<Cell>(), pending: List<Cell> = [site.gauge]
@@ -21,6 +24,33 @@ test "the gauge is on a stream, below a catchment that's worth walking" (seed: u
 
 test "a seed always makes the same site" {
   expect Site.new(3) == Site.new(3) and Site.new(3).drainage != Site.new(4).drainage
+}
+
+// Stands for the heights and the gauges of all these hills.
+fn fingerprint(seeds: [u32]) -> Text {
+  sites = seeds.map(seed => Site.new(seed))
+  described = sites.map(site => "{site.gauge} {site.drainage.heights}").join("\n")
+  codec.hex(sha256.sha256(described)[..8])
+}
+
+fn gauge_and_land(seed: u32) -> (Int, Int, Text) {
+  gauge = Site.new(seed).gauge
+  (column(gauge), row(gauge), fingerprint([seed]))
+}
+
+// A class shares its hills by their number, so a change that fails these two tests gives its
+// students different land. The first land that's made for number 16 has no place for a gauge.
+test gauge_and_land {
+  0          => (2, 16, "d3fb36cebe9791c6")
+  1          => (20, 2, "f255c6644eb2de1c")
+  16         => (11, 2, "f81293d960a888ce")
+  42         => (5, 2, "0ca8995047c05a64")
+  9999       => (28, 6, "9cf577973be2f2f5")
+  4294967295 => (10, 2, "d98e29098c8b6c12")
+}
+
+test "the first hundred hills never change" {
+  expect fingerprint(List.filled_by(100, seed => u32(seed))) == "b65d6cac592a9e02"
 }
 
 test "most hills have a place for a gauge, so a search for one is short" {
