@@ -1,5 +1,6 @@
 import random
 import ./grid { cell_at, columns, rows }
+import ./hills
 
 type Variety = Int where 1 <= it <= 30
 
@@ -38,6 +39,54 @@ fn spill_levels(heights: Heights) -> Map<Cell, Int> {
 fn slope(levels: Map<Cell, Int>, from: Cell, to: Cell) -> F64 {
   (dx, dy) = (grid.column(to) - grid.column(from), grid.row(to) - grid.row(from))
   F64(levels[from] - levels[to]) / F64(dx * dx + dy * dy).sqrt()
+}
+
+// N, E, S, W, NE, SE, SW, NW. It's written out here, so that a change to Direction can't change it.
+const compass = [(0, -1), (1, 0), (0, 1), (-1, 0), (1, -1), (1, 1), (-1, 1), (-1, -1)]
+
+fn cells_around(cell: Cell) -> List<Cell> {
+  compass.filter_map(
+    ((dx, dy)) => cell_at(
+      try grid.Column.of(grid.column(cell) + dx),
+      try grid.Row.of(grid.row(cell) + dy),
+    )
+  )
+}
+
+// How far each cell is from a way off its flat, by a search that spreads out from the ways off.
+fn steps_off_flats(levels: Map<Cell, Int>) -> Map<Cell, Int> {
+  var steps = Map<Cell, Int>(), pending = Deque<Cell>()
+  for cell in 0..cell_count {
+    if is_on_edge(cell) or cells_around(cell).any(other => levels[other] < levels[cell]) {
+      steps[cell] = 0
+      pending.push_back(cell)
+    }
+  }
+
+  while pending.pop_front() is some(cell) {
+    for other in cells_around(cell) {
+      if levels[other] == levels[cell] and not steps.has(other) {
+        steps[other] = steps[cell] + 1
+        pending.push_back(other)
+      }
+    }
+  }
+
+  steps
+}
+
+// Compares every cell's way down with the one that NOTES.md gives.
+fn expect_definite_routes(heights: Heights) {
+  drainage = Drainage.new(heights)
+  levels = spill_levels(heights)
+  steps = steps_off_flats(levels)
+  for cell in 0..cell_count {
+    if is_on_edge(cell) { continue }
+    ranked = cells_around(cell).sorted_by(next => (-slope(levels, cell, next), steps[next]))
+    expect drainage.downstream(cell) == ranked[0]
+    expect drainage.is_pond(cell) == (levels[cell] > heights[cell])
+    expect drainage.is_flat(cell) == (steps[cell] > 0)
+  }
 }
 
 test "water runs straight down a plane" {
@@ -108,4 +157,35 @@ test "on any land, ponds and slopes match a plain model" (seed: u32, variety: Va
       expect slope(levels, cell, next) >= slope(levels, cell, other)
     }
   }
+}
+
+test "equal ways down are taken in the order N, E, S, W, NE, SE, SW, NW" {
+  (first, end) = each((0, 4), (1, 4), (2, 4), (3, 4), (4, 8), (5, 8), (6, 8), (7, 8))
+
+  // Each low neighbor has a ditch of its own that falls away from the summit, so none is on a flat.
+  var heights = land((x, y) => if (x - 15).abs() <= 2 and (y - 10).abs() <= 2 { 100 } else { 0 })
+  for (dx, dy) in compass[first..end] {
+    heights[cell_at(15 + dx, 10 + dy)] = 90
+    heights[cell_at(15 + 2 * dx, 10 + 2 * dy)] = 80
+  }
+
+  (dx, dy) = compass[first]
+  expect Drainage.new(heights).downstream(cell_at(15, 10)) == cell_at(15 + dx, 10 + dy)
+}
+
+test "of two equal slopes onto a flat, water takes the one that's nearer a way off" {
+  var heights = land((_, _) => 10)
+  heights[cell_at(15, 17)] = 20
+  expect Drainage.new(heights).downstream(cell_at(15, 17)) == cell_at(15, 18)
+}
+
+test "on any land, each cell drains by the one definite route" (seed: u32, variety: Variety) {
+  var rng = random.new(seed)
+  step = each(1, grid.max_height / variety)
+  expect_definite_routes(land((_, _) => rng.below(variety) * step))
+}
+
+test "on generated hills, each cell drains by the one definite route" (seed: u32) {
+  var rng = random.new(seed)
+  expect_definite_routes(hills.generate(edit rng))
 }
