@@ -27,8 +27,8 @@ pub fn Relief.new(site: Site) -> Relief {
   for cell in grid.all_cells {
     if not site.streams[cell] { continue }
 
-    // A stream joins the northwest pixels of the cells that it runs over.
-    next = site.drainage.downstream(cell) else continue
+    // A stream joins the northwest pixels of the cells that it runs over. On the edge, it ends.
+    next = site.drainage.downstream(cell) else cell
     for (a, b) in [(cell, cell), (cell, next), (next, next)] {
       pixels[(row(a) + row(b)) * width + column(a) + column(b)] = water
     }
@@ -89,11 +89,10 @@ test "higher ground is always lighter" {
   }
 }
 
-test "every inland stream and pond is drawn" {
+test "water is drawn on every stream and pond, even at the map's edge, and nowhere else" {
   site = Site.new(each(1, 2, 3))
   relief = Relief.new(site)
   for cell in grid.all_cells {
-    if grid.is_on_edge(cell) { continue }
-    if site.streams[cell] or site.drainage.is_pond(cell) { expect relief.half(cell, 0).0 == water }
+    expect (relief.half(cell, 0).0 == water) == (site.streams[cell] or site.drainage.is_pond(cell))
   }
 }
