@@ -1,9 +1,9 @@
 import codec
 import sha256
 
-// A plain model of a catchment, which spreads upstream from the gauge and never asks for a route.
-fn land_upstream(site: Site) -> Set<Cell> {
-  var found = Set<Cell>(), pending: List<Cell> = [site.gauge]
+// A plain model of a catchment, which spreads upstream from its outlet and never asks for a route.
+fn land_upstream(site: Site, outlet: Cell) -> Set<Cell> {
+  var found = Set<Cell>(), pending: List<Cell> = [outlet]
   while pending.pop() is some(cell) {
     found.add(cell)
     for other in grid.Direction.all.filter_map(direction => grid.neighbor(cell, direction)) {
@@ -16,10 +16,25 @@ fn land_upstream(site: Site) -> Set<Cell> {
 
 test "the gauge is on a stream, below a catchment that's worth walking" (seed: u32) {
   site = Site.new(seed)
-  upstream = land_upstream(site)
+  upstream = land_upstream(site, site.gauge)
   expect catchment_of(site.drainage, site.gauge) == grid.area_where(cell => upstream.has(cell))
   expect 130 <= upstream.size <= 240
   expect site.streams[site.gauge] and not site.drainage.is_pond(site.gauge)
+}
+
+test "a stream shows just where the rain of 14 cells has gathered" (seed: u32) {
+  site = Site.new(seed)
+  expect site.streams == grid.area_where(cell => land_upstream(site, cell).size >= 14)
+}
+
+test "a catchment may have 130 or 240 cells, but not 129 or 241" {
+  (seed, size, is_offered) =
+    each((207, 129, false), (108, 130, true), (74, 240, true), (1599, 241, false))
+  var rng = random.new(seed)
+  drainage = Drainage.new(hills.generate(edit rng))
+  expect flows(drainage).has(size)
+  expect place_gauge(0, drainage).map(site => land_upstream(site, site.gauge).size)
+    == if is_offered { some(size) } else { none }
 }
 
 test "a seed always makes the same site" {

@@ -55,6 +55,12 @@ fn Player.marks_on(self, cell: Cell) -> Text {
   "{chars[left]}{chars[left + 1]}".replace("▀", "")
 }
 
+// Each character on the screen with its style, by row and then by column.
+fn Player.characters(self) -> List<List<tui.Run>> {
+  @frame.runs().map(line => line.flat_map(run => run.text.char_list()
+    .map(char => tui.Run { text: "{char}", style: run.style })))
+}
+
 test "she starts at the gauge" {
   player = Player.new(4294967295)
   expect player.marks_on(player.app.survey.site.gauge) == "@G"
@@ -91,6 +97,29 @@ test "the sidebar gives the heights around her, laid out as on the map" {
   for y in 0..3 {
     levels = [0, 1, 2].map(x => "{player.app.survey.site.drainage.level(cell_at(x, y))}")
     expect player.sees(levels.join("  "))
+  }
+}
+
+test "the sidebar puts a ~ on just the ponds, and dims just the lower neighbors" {
+  var player = Player.new()
+  land = player.app.survey.site.drainage
+  (is_pond, is_flat) = each((true, true), (false, true), (false, false))
+  here = grid.all_cells.first_where(cell => {
+    not grid.is_on_edge(cell) and (land.is_pond(cell), land.is_flat(cell)) == (is_pond, is_flat)
+  }) else panic("hills 1 has ponds, dry flats and slopes")
+
+  player.go_to(here)
+
+  screen = player.characters()
+  for dy in -1..=1 {
+    for dx in -1..=1 {
+      cell = cell_at(grid.column(here) + dx, grid.row(here) + dy)
+      shown = screen[6 + dy][68 + 5 * dx..72 + 5 * dx]
+      sign = if land.level(cell) > land.heights[cell] { "~" } else { " " }
+      expect shown.map(char => char.text).join("") == "{sign}{land.level(cell)}"
+      expect shown[1].style.dim == (land.level(cell) < land.level(here))
+      expect shown[1].style.reverse == (cell == here)
+    }
   }
 }
 
