@@ -264,6 +264,106 @@ test "the storm marks and counts just the cells that a rectangle got wrong or mi
   }
 }
 
+// What a learner would call a color. The land under the clouds or outside the loop is duller.
+type Hue = blue | red | yellow | dull
+
+fn hue(color: tui.Color) -> Hue {
+  :rgb(red, green, blue) = color else return :dull
+  if red >= 200 and green <= 110 and blue <= 110 { return :red }
+  if red >= 200 and green >= 170 and blue <= 70 { return :yellow }
+  if Int(blue) - red >= 50 and green >= 110 { :blue } else { :dull }
+}
+
+// The hues that the ground shows on a cell. The walker, the gauge and a flag hide their part of it.
+fn ground_hues(screen: [List<tui.Run>], cell: Cell) -> Set<Hue> {
+  var hues = Set<Hue>()
+  for half in screen[grid.row(cell)][2 * grid.column(cell)..][..2] {
+    if half.text is not "@" | "G" | "⚑" { hues.add(hue(half.style.background)) }
+    if half.text == "▀" { hues.add(hue(half.style.color)) }
+  }
+
+  hues
+}
+
+// On hills 1, this closes a rectangle that gets some land right, some wrong, and misses some.
+fn Player.close_rectangle(edit self) {
+  @walk_loop([cell_at(20, 12), cell_at(4, 12), cell_at(4, 2)])
+  @press("\r")
+}
+
+// The hue that README.md promises a cell, after that rectangle.
+fn Player.hue_earned(self, cell: Cell) -> Hue {
+  site = @app.survey.site
+  is_enclosed = 4 <= grid.column(cell) <= 20 and 2 <= grid.row(cell) <= 12
+  match (is_enclosed, site.drainage.route(cell).has(site.gauge)) {
+    (true, true) => :blue
+    (true, false) => :red
+    (false, true) => :yellow
+    (false, false) => :dull
+  }
+}
+
+test "the storm leaves correct land blue, wrong land red and missed land yellow" {
+  var player = Player.new()
+  player.close_rectangle()
+  player.press("\x1b")
+
+  // She steps off the gauge to uncover it, and showing the answer changes no color.
+  player.press("k" + each("", "a"))
+  screen = player.characters()
+  for cell in grid.all_cells {
+    expect ground_hues(screen, cell) == Set.of([player.hue_earned(cell)])
+  }
+
+  expect Set.of(grid.all_cells.map(cell => player.hue_earned(cell))).size == 4
+  expect [10, 11, 12].map(y => hue(screen[y][63].style.background)) == [Hue.blue, :red, :yellow]
+}
+
+test "on the map of digits, the storm does that in the terminal's own colors" {
+  var player = Player.new()
+  player.close_rectangle()
+  player.press("\x1b")
+  player.press("v")
+  screen = player.characters()
+  for cell in grid.all_cells {
+    if cell == player.app.survey.site.gauge { continue }
+    colors = screen[grid.row(cell)][2 * grid.column(cell)..][..2].map(half => half.style.color)
+    earned = player.hue_earned(cell)
+    expect colors.has(:cyan) == (earned is :blue)
+    expect colors.has(:red) == (earned is :red)
+    expect colors.has(:yellow) == (earned is :yellow)
+  }
+}
+
+test "a cell gets its color just when its own drop passes the gauge or leaves the map" {
+  var player = Player.new()
+  site = player.app.survey.site
+  routes = grid.all_cells.map(cell => site.drainage.route(cell))
+  earned = grid.all_cells.map(cell => player.hue_earned(cell))
+  player.close_rectangle()
+  while player.sees("/") {
+    expect grid.all_cells.all(cell => player.app.verdict(cell) is none)
+    player.wait_a_step()
+  }
+
+  for steps in 0..(routes.map(route => route.size).max() else 0) {
+    screen = player.characters()
+    for cell, route in routes {
+      has_run = steps >= (route.find(site.gauge) else route.size)
+      expect (player.app.verdict(cell) is not none) == has_run
+      expect ground_hues(screen, cell)
+        .all(seen => seen == if has_run { earned[cell] } else { :dull })
+    }
+
+    gauged = routes.count(route => route.find(site.gauge) is some(at) and at <= steps)
+    expect player.frame.text().lines()[21].trim_end().ends_with("at the gauge: {gauged}")
+    expect not player.sees("Match")
+    player.wait_a_step()
+  }
+
+  expect player.sees("Match")
+}
+
 test "Enter explains why the loop can't be closed yet" {
   var player = Player.new()
   player.press("jf\r")
