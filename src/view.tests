@@ -1,6 +1,7 @@
 // A Session runs the view with no terminal.
 import ./fieldwork
 import ./grid { Cell, cell_at }
+import ./rope
 
 type Player { app: App, session: ui.Session, frame: tui.Frame = tui.Frame.new((0, 0)) }
 
@@ -400,6 +401,46 @@ test "after the storm, a shows a perfect loop and then her own again" {
   expect player.flags_shown() == Set.of(player.app.survey.site.answer)
   player.press("a")
   expect player.flags_shown() == Set.of(player.app.survey.flags)
+}
+
+// The cells that show a tied rope, or a post that it's tied to.
+fn Player.rope_shown(self) -> grid.Area {
+  screen = @characters()
+  grid.area_where(cell => {
+    screen[grid.row(cell)][2 * grid.column(cell)..][..2].any(half => half.text is "●" | "⚑" | "G")
+  })
+}
+
+type Flags = List<Cell> where it.size <= 6
+
+test "the rope that she sees is the rope that's scored" (seed: u32, others: Flags) {
+  var player = Player.new(seed)
+  site = player.app.survey.site
+  player.press(each("", "v"))
+
+  // No gauge is on the edge, so the first two flags are always allowed.
+  player.walk_loop([cell_at(0, 0), cell_at(0, 20)] + others)
+  posts = [site.gauge] + player.app.survey.flags
+  expect player.rope_shown() == rope.along(posts)
+
+  player.press("\r")
+  player.press("\x1b")
+  expect player.rope_shown() == rope.along(posts + [site.gauge])
+  expect player.app.survey.outcome?.enclosed == rope.enclosure(player.rope_shown())
+
+  player.press("a")
+  expect rope.enclosure(player.rope_shown())
+    == grid.area_where(cell => site.drainage.route(cell).has(site.gauge))
+}
+
+test "a closed rectangle is drawn with all four sides" {
+  var player = Player.new()
+  player.close_rectangle()
+  player.press("\x1b")
+  expect player.rope_shown() == grid.area_where(cell => {
+    (x, y) = (grid.column(cell), grid.row(cell))
+    4 <= x <= 20 and 2 <= y <= 12 and (x is 4 | 20 or y is 2 | 12)
+  })
 }
 
 test "after the storm, r and n start afresh" {
