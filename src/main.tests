@@ -48,6 +48,28 @@ test "the score is left on the terminal" {
   )
 }
 
+test "no score is printed for a loop that's open, or that she has left behind" {
+  run_as_written()
+  Env.arguments = ["1"]
+  Stdin.after(1s, "\rjflf7")
+  if each(true, false) {
+    Stdin.after(2s, "\r")
+    Stdin.after(20s, "r")
+  }
+
+  Stdin.after(30s, "q")
+  expect main() == 0 and not Stdout.out.contains("Hills 1:")
+}
+
+test "random hills have a number below 10000" {
+  run_as_written()
+  Random.below.answer_next(9999)
+  Stdin.after(1s, "\r")
+  Stdin.after(2s, "q")
+  expect main() == 0 and Stdout.out.contains("9999")
+  expect Random.below.calls.map(call => call.args.n) == [10_000]
+}
+
 test "hills that aren't a number in range are refused" {
   Env.arguments = [each("alps", "-1", "4294967296")]
   expect main() == 2 and Terminal.mode is :normal

@@ -133,6 +133,22 @@ test "a window that's too small says so, and only q works in it" {
   expect player.session.has_quit()
 }
 
+test "the water waits while the window is too small" {
+  var player = Player.new()
+  if each(true, false) { player.close_rectangle() } else { player.press("jjjc") }
+  player.wait_a_step()
+  before = player.app
+  player.session.resize((79, 24))
+  player.render()
+  for _ in 0..50 { player.wait_a_step() }
+  expect player.app == before
+
+  player.session.resize((80, 24))
+  player.render()
+  player.wait_a_step()
+  expect player.app != before
+}
+
 test "a large window has the map in its middle" {
   lines = Player.new(size: (101, 35)).frame.text().lines()
   expect lines[4].is_blank() and lines[5].starts_with(" ".repeat(10) + "▀")
@@ -159,6 +175,26 @@ test "a flag that's refused is explained" {
   expect player.sees("already tied here") and player.sees("Flags left 30")
   player.press("u")
   expect player.sees("haven't planted a flag")
+}
+
+test "a key that's refused is explained, and costs her nothing" {
+  (earlier, key, reason) = each(
+    ("kk", "k", "edge of the map"),
+    ("jfk", "f", "already tied here"),
+    ("jf", "f", "already tied here"),
+    ("j" + "jfkf".repeat(15) + "h", "f", "bundle is empty"),
+    ("jc", "u", "haven't planted"),
+    ("cj".repeat(10), "c", "no cups left"),
+    ("jfk", "\r", "at least two flags"),
+    ("jfjf", "\r", "Walk back"),
+    ("jflf7\r\x1b", "u", "loop is closed"),
+    ("jflf7\r\x1b", "\r", "loop is closed"),
+  )
+  var player = Player.new()
+  player.press(earlier)
+  before = player.app.survey
+  player.press(key)
+  expect player.sees(reason) and player.app.survey == before and player.app.storm is none
 }
 
 test "a cup's drop follows its route a cell at a time, and only then gives its answer" {
@@ -210,6 +246,25 @@ test "a cup that crosses a pond says what happened there" {
   player.press("c")
   player.wait_for_water()
   expect player.sees("hollow")
+}
+
+test "a cup on a dry flat says so, and one on a plain slope speaks of neither" {
+  var player = Player.new()
+  site = player.app.survey.site
+  land = site.drainage
+  on_flat = each(true, false)
+  source = grid.all_cells.first_where(cell => {
+    route = land.route(cell)
+    route.size > 2
+      and not route.any(other => land.is_pond(other) or other == site.gauge)
+      and route.any(other => land.is_flat(other)) == on_flat
+  }) else panic("hills 1 has flats and slopes")
+
+  player.go_to(source)
+  player.press("c")
+  player.wait_for_water()
+  expect player.sees("No: that water") and not player.sees("hollow")
+  expect player.sees("On flat ground") == on_flat
 }
 
 test "cups that are poured in a hurry all leave their answers, until they run out" {
@@ -382,6 +437,19 @@ test "keys wait for the storm to pass, and then cups are free" {
   player.press("jc".repeat(11))
   player.wait_for_water()
   expect player.sees("that water") and player.sees("Cups left  plenty")
+}
+
+test "while the storm runs, only Esc and q work" {
+  var player = Player.new()
+  player.close_rectangle()
+  before = player.app
+  for key in "kjlh12346789f uc\r\x7fv?arn".chars {
+    player.press("{key}")
+    expect player.app == before
+  }
+
+  player.press("q")
+  expect player.session.has_quit()
 }
 
 fn Player.after_storm(seed: u32) -> Player {
