@@ -5,6 +5,8 @@
 // the method of Planchon and Darboux.
 import ./grid { Cell, Direction, Heights, cell_count, is_on_edge, neighbor, steps_between }
 
+part proofs/drainage
+
 // A surface is measured in units of the tilt, which is the fall of one step across a flat. No flat
 // is long enough for those to add up to a meter.
 const tilts_per_meter = cell_count
@@ -16,6 +18,7 @@ type Elevation = Int where 0 <= it <= above_all_ground + cell_count
 pub type Drainage { pub readonly heights: Heights, surface: Surface }
   claim covers(@surface, @heights)
   claim has_no_pit(@surface)
+  claim every cell in 0..cell_count { is_settled(@surface, @heights, cell) }
 
 spec fn covers(surface: Surface, heights: Heights) -> Bool {
   every cell in 0..cell_count { surface[cell] >= heights[cell] * tilts_per_meter }
@@ -24,6 +27,18 @@ spec fn covers(surface: Surface, heights: Heights) -> Bool {
 spec fn has_no_pit(surface: Surface) -> Bool {
   every cell in 0..cell_count {
     is_on_edge(cell) or lowest_around(surface, cell) < surface[cell]
+  }
+}
+
+// The water on this cell can fall no further.
+spec fn is_settled(surface: Surface, heights: Heights, cell: Cell) -> Bool {
+  surface[cell] <= heights[cell] * tilts_per_meter
+    or (not is_on_edge(cell) and surface[cell] <= lowest_around(surface, cell) + 1)
+}
+
+spec fn has_dry_edge(surface: Surface, heights: Heights) -> Bool {
+  every cell in 0..cell_count {
+    if is_on_edge(cell) { surface[cell] == heights[cell] * tilts_per_meter }
   }
 }
 
@@ -50,12 +65,15 @@ pub fn Drainage.new(heights: Heights) -> Drainage {
     decreases surface.sum() + Int(is_falling)
 
     // Water could drain from every cell at any stage. Letting it down only makes the routes truer.
-    invariant covers(surface, heights) and has_no_pit(surface)
+    invariant covers(surface, heights) and has_no_pit(surface) and has_dry_edge(surface, heights)
+    invariant is_falling or every cell in 0..cell_count { is_settled(surface, heights, cell) }
 
     spec volume = surface.sum()
     is_falling = false
     for cell in 0..cell_count {
       invariant surface.sum() + Int(is_falling) <= volume
+      invariant has_dry_edge(surface, heights)
+      invariant is_falling or every done in 0..cell { is_settled(surface, heights, done) }
 
       if let_down(edit surface, heights, cell) { is_falling = true }
     }
@@ -72,8 +90,9 @@ fn flooded(heights: Heights, cell: Cell) -> Elevation {
 // Lowers the water on one cell to the ground, or to just above its lowest neighbor. Returns whether
 // it fell.
 fn let_down(edit surface: Surface, heights: Heights, cell: Cell) -> Bool {
-  proved require covers(surface, heights), has_no_pit(surface)
-  claim covers(surface, heights) and has_no_pit(surface)
+  proved require covers(surface, heights), has_no_pit(surface), has_dry_edge(surface, heights)
+  claim covers(surface, heights) and has_no_pit(surface) and has_dry_edge(surface, heights)
+  claim result or (surface == old surface and is_settled(surface, heights, cell))
   claim surface.sum() + Int(result) <= (old surface).sum()
 
   if is_on_edge(cell) { return false }
@@ -131,6 +150,7 @@ pub fn Drainage.route(self, start: Cell) -> List<Cell> {
 
   // The water never runs uphill, and never comes back to a cell.
   claim every i in 1..result.size { @level(result[i]) <= @level(result[i - 1]) }
+  claim every cell in result { @level(cell) <= @level(start) }
   claim every j in 0..result.size {
     every i in 0..j { result[i] != result[j] }
   }
@@ -148,4 +168,29 @@ pub fn Drainage.route(self, start: Cell) -> List<Cell> {
   }
 
   route
+}
+
+// Each cell of the path is next to the one before, and the last is on the map's edge.
+spec fn is_way_out(path: [Cell]) -> Bool {
+  path.size > 0
+    and is_on_edge(path[path.size - 1])
+    and every i in 1..path.size { steps_between(path[i - 1], path[i]) <= 1 }
+}
+
+// A hollow fills no higher than its lowest rim: however you walk out from a cell, you cross ground
+// that's at least as high as its water.
+pub proof fn fills_no_higher_than_any_rim(drainage: Drainage, path: [Cell]) {
+  require is_way_out(path)
+  claim any rim in path { drainage.heights[rim] >= drainage.level(path[0]) }
+
+  if path.size > 1 {
+    fills_no_higher_than_any_rim(drainage, path[1..])
+    pond_is_no_higher_than_neighbor(drainage, path[0], path[1])
+  }
+}
+
+// And it fills no lower: its water runs out over no ground that's higher than itself.
+pub proof fn runs_over_no_higher_ground(drainage: Drainage, start: Cell) {
+  claim is_way_out(drainage.route(start))
+  claim every cell in drainage.route(start) { drainage.heights[cell] <= drainage.level(start) }
 }
