@@ -121,16 +121,79 @@ pub fn Drainage.downstream(self, cell: Cell) -> Cell? {
   claim (result is none) == is_on_edge(cell)
   claim if result is some(next) { steps_between(cell, next) == 1 }
   claim if result is some(next) { @surface[next] < @surface[cell] }
+  claim if result is some(next) {
+    every other: Cell {
+      if steps_between(cell, other) == 1 and other != next { @prefers(cell, next, other) }
+    }
+  }
 
   if is_on_edge(cell) { return none }
   var best = cell
-  for direction in Direction.all {
+  for done, direction in Direction.all {
+    invariant best == cell
+      or (steps_between(cell, best) == 1
+        and @surface[best] < @surface[cell]
+        and turn(cell, best) < done)
+    invariant every other: Cell {
+      if steps_between(cell, other) == 1 and turn(cell, other) < done and other != best {
+        if best == cell { @surface[other] >= @surface[cell] } else { @prefers(cell, best, other) }
+      }
+    }
+
     next = neighbor(cell, direction) else panic("an inland cell has all eight neighbors")
+    prove turn(cell, next) == done
+    prove every other: Cell {
+      if steps_between(cell, other) == 1 and turn(cell, other) == done { other == next }
+    }
+
+    proof takes_the_preferred(self, cell, best, next)
     is_steeper = best == cell or @steepness(cell, next) > @steepness(cell, best)
     if @surface[next] < @surface[cell] and is_steeper { best = next }
   }
 
   best
+}
+
+// Whether water on `from` would sooner run to one neighbor than to another. This is the rule as
+// NOTES.md gives it.
+spec fn Drainage.prefers(self, from: Cell, one: Cell, other: Cell) -> Bool {
+  opaque
+
+  lead = @squared_fall(from, one) * squared_distance(from, other)
+    - @squared_fall(from, other) * squared_distance(from, one)
+  if lead != 0 { return lead > 0 }
+  if @steps_off_flat(one) != @steps_off_flat(other) {
+    return @steps_off_flat(one) < @steps_off_flat(other)
+  }
+
+  turn(from, one) < turn(from, other)
+}
+
+// It's negative for a climb.
+spec fn Drainage.squared_fall(self, from: Cell, to: Cell) -> Int {
+  fall = @level(from) - @level(to)
+  fall * fall.abs()
+}
+
+spec fn squared_distance(from: Cell, to: Cell) -> Int {
+  (grid.column(to) - grid.column(from)).abs() + (grid.row(to) - grid.row(from)).abs()
+}
+
+// `tilt_counts_steps_off_flat` proves that this is what its name says.
+spec fn Drainage.steps_off_flat(self, cell: Cell) -> Int { @surface[cell] % tilts_per_meter }
+
+// A neighbor's place in the order N, E, S, W, NE, SE, SW, NW.
+spec fn turn(from: Cell, to: Cell) -> Int {
+  match (grid.column(to) - grid.column(from), grid.row(to) - grid.row(from)) {
+    (0, -1) => 0
+    (1, 0) => 1
+    (0, 1) => 2
+    (-1, 0) => 3
+    (1, -1) => 4
+    (1, 1) => 5
+    (-1, 1) => 6
+    else => 7
+  }
 }
 
 // Orders the ways down from a cell: by their slope, and then by the tilt. A diagonal step is √2
@@ -193,4 +256,38 @@ pub proof fn fills_no_higher_than_any_rim(drainage: Drainage, path: [Cell]) {
 pub proof fn runs_over_no_higher_ground(drainage: Drainage, start: Cell) {
   claim is_way_out(drainage.route(start))
   claim every cell in drainage.route(start) { drainage.heights[cell] <= drainage.level(start) }
+}
+
+// A way off a flat is a cell that's on the edge, or has a lower neighbor. Any other cell is one
+// step further from one than the nearest of its level neighbors is.
+pub proof fn tilt_counts_steps_off_flat(drainage: Drainage, cell: Cell) {
+  spec steps = drainage.steps_off_flat(cell)
+  claim (steps == 0)
+    == (is_on_edge(cell) or any other: Cell {
+      steps_between(cell, other) == 1 and drainage.level(other) < drainage.level(cell)
+    })
+
+  claim every other: Cell {
+    if steps_between(cell, other) == 1 and drainage.level(other) == drainage.level(cell) {
+      steps <= drainage.steps_off_flat(other) + 1
+    }
+  }
+
+  claim steps == 0 or any other: Cell {
+    steps_between(cell, other) == 1
+      and drainage.level(other) == drainage.level(cell)
+      and steps == drainage.steps_off_flat(other) + 1
+  }
+
+  tilt_is_short(drainage, cell)
+  prove is_settled(drainage.surface, drainage.heights, cell)
+  if not is_on_edge(cell) {
+    next = lowest_neighbor(drainage.surface, cell)
+    prove steps_between(cell, next) == 1
+    prove every other: Cell {
+      if steps_between(cell, other) == 1 { drainage.surface[next] <= drainage.surface[other] }
+    } by {
+      no_neighbor_is_lower(drainage.surface, cell, other)
+    }
+  }
 }

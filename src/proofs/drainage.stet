@@ -60,3 +60,92 @@ proof fn pond_is_no_higher_than_neighbor(drainage: Drainage, cell: Cell, other: 
   prove is_settled(drainage.surface, drainage.heights, cell)
   if not is_on_edge(cell) and other != cell { no_neighbor_is_lower(drainage.surface, cell, other) }
 }
+
+// The square root of 2 isn't a fraction, so a diagonal is never exactly as steep as a straight way.
+proof fn no_square_is_twice_another(a: Int, b: Int) {
+  require a >= 0, b >= 0, a * a == 2 * b * b
+  decreases b
+  claim a == 0 and b == 0
+
+  if b > 0 {
+    prove b < a < 2 * b
+    no_square_is_twice_another(2 * b - a, a - b)
+  }
+}
+
+// `steepness` orders the ways down as the rule does.
+proof fn steepness_follows_rule(drainage: Drainage, cell: Cell, one: Cell, other: Cell) {
+  require steps_between(cell, one) == 1, steps_between(cell, other) == 1
+  require drainage.surface[one] < drainage.surface[cell]
+  claim if drainage.surface[other] >= drainage.surface[cell] {
+    drainage.prefers(cell, one, other)
+  } else if drainage.steepness(cell, one) == drainage.steepness(cell, other) {
+    drainage.prefers(cell, one, other) == (turn(cell, one) < turn(cell, other))
+  } else {
+    drainage.prefers(cell, one, other)
+      == (drainage.steepness(cell, one) > drainage.steepness(cell, other))
+  }
+
+  (a, b) =
+    (drainage.level(cell) - drainage.level(one), drainage.level(cell) - drainage.level(other))
+  prove a >= 0
+  prove squared_distance(cell, one) is 1 | 2
+  prove squared_distance(cell, other) is 1 | 2
+  if b >= 0 {
+    if a * a == 2 * b * b { no_square_is_twice_another(a, b) }
+    if b * b == 2 * a * a { no_square_is_twice_another(b, a) }
+    prove if a * a == b * b { a == b }
+  }
+
+  unfold drainage.prefers(cell, one, other)
+}
+
+proof fn preference_carries(drainage: Drainage, cell: Cell, a: Cell, b: Cell, c: Cell) {
+  require steps_between(cell, a) == 1, steps_between(cell, b) == 1, steps_between(cell, c) == 1
+  claim if drainage.prefers(cell, a, b) and drainage.prefers(cell, b, c) {
+    drainage.prefers(cell, a, c)
+  }
+
+  prove squared_distance(cell, a) is 1 | 2
+  prove squared_distance(cell, b) is 1 | 2
+  prove squared_distance(cell, c) is 1 | 2
+
+  unfold drainage.prefers(cell, a, b)
+  unfold drainage.prefers(cell, b, c)
+  unfold drainage.prefers(cell, a, c)
+}
+
+// One turn of the search in `downstream`, where `best` is `cell` until a way down has been found.
+proof fn takes_the_preferred(drainage: Drainage, cell: Cell, best: Cell, next: Cell) {
+  require steps_between(cell, next) == 1
+  require best == cell
+    or (steps_between(cell, best) == 1
+      and drainage.surface[best] < drainage.surface[cell]
+      and turn(cell, best) < turn(cell, next))
+
+  spec is_taken = drainage.surface[next] < drainage.surface[cell]
+    and (best == cell or drainage.steepness(cell, next) > drainage.steepness(cell, best))
+  claim if best != cell {
+    if is_taken { drainage.prefers(cell, next, best) } else { drainage.prefers(cell, best, next) }
+  }
+
+  claim every other: Cell {
+    if is_taken
+        and steps_between(cell, other) == 1
+        and (drainage.surface[other] >= drainage.surface[cell]
+          or (best != cell and drainage.prefers(cell, best, other))) {
+      drainage.prefers(cell, next, other)
+    }
+  } by {
+    steepness_follows_rule(drainage, cell, next, other)
+    if best != cell {
+      steepness_follows_rule(drainage, cell, next, best)
+      preference_carries(drainage, cell, next, best, other)
+    }
+  }
+
+  if best != cell {
+    steepness_follows_rule(drainage, cell, best, next)
+    if is_taken { steepness_follows_rule(drainage, cell, next, best) }
+  }
+}
