@@ -61,6 +61,10 @@ pub fn steps_between(a: Cell, b: Cell) -> Int {
 pub fn neighbor(cell: Cell, direction: Direction) -> Cell? {
   claim if result is some(next) { steps_between(cell, next) == 1 }
   claim result is not none or is_on_edge(cell)
+  spec x = column(cell) + direction.dx
+  spec y = row(cell) + direction.dy
+  claim (result is not none) == (0 <= x < columns and 0 <= y < rows)
+  claim if result is some(next) { column(next) == x and row(next) == y }
 
   cell_at(try Column.of(column(cell) + direction.dx), try Row.of(row(cell) + direction.dy))
 }

@@ -23,6 +23,9 @@ pub fn tally(enclosed: Area, catchment: Area) -> Score {
 
   // No mistake goes unpunished, and a flawless loop loses nothing.
   claim (result.wrong == 0 and result.missed == 0) == (enclosed == catchment)
+  claim every cell in 0..cell_count {
+    if enclosed[cell] and catchment[cell] { result.correct > 0 }
+  }
 
   var score = Score {}
   for cell in 0..cell_count {
@@ -49,6 +52,8 @@ pub fn tally(enclosed: Area, catchment: Area) -> Score {
 pub fn Score.percent(self) -> Int {
   require @correct > 0  // The gauge is in every loop, and in its own catchment.
   claim 0 <= result <= 100
+  spec total = @correct + @wrong + @missed
+  claim result * total <= 100 * @correct < (result + 1) * total
   claim (result == 100) == (@wrong == 0 and @missed == 0)
 
   100 * @correct / (@correct + @wrong + @missed)

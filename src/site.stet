@@ -8,6 +8,9 @@ import ./rope
 
 pub const flags_in_bundle = 30
 
+// With fewer flags, the rope would only run out and back.
+pub const fewest_flags = 2
+
 // A catchment is worth walking if it has this many cells, and leaves room for other valleys.
 const smallest_catchment = 130
 const largest_catchment = 240
@@ -24,8 +27,13 @@ pub type Site {
   pub readonly answer: List<Cell>,
 }
   // The flags in the bundle are enough to enclose exactly the catchment.
-  claim @answer.size <= flags_in_bundle
+  claim fewest_flags <= @answer.size <= flags_in_bundle and is_plantable(@gauge, @answer)
   claim rope.enclosure(rope.around(@gauge, @answer)) == catchment_of(@drainage, @gauge)
+
+// No flag is on the gauge, or on the same cell as the flag before it.
+pub spec fn is_plantable(gauge: Cell, flags: [Cell]) -> Bool {
+  not flags.has(gauge) and every i in 1..flags.size { flags[i] != flags[i - 1] }
+}
 
 // Makes hills until some have a good place for a gauge. Most do.
 pub fn Site.new(seed: u32) -> Site {
@@ -43,7 +51,7 @@ fn place_gauge(seed: u32, drainage: Drainage) -> Site? {
   if not smallest_catchment <= flow[gauge] <= largest_catchment { return none }
 
   flags = try answer.perfect_flags(catchment_of(drainage, gauge), gauge)
-  if flags.size > flags_in_bundle { return none }
+  if not can_close_loop(gauge, flags) { return none }
   Site {
     seed,
     drainage,
@@ -51,6 +59,18 @@ fn place_gauge(seed: u32, drainage: Drainage) -> Site? {
     streams: grid.area_where(cell => flow[cell] >= stream_flow),
     answer: flags,
   }
+}
+
+// Whether the rules would let her plant all these flags, and then close her loop.
+fn can_close_loop(gauge: Cell, flags: [Cell]) -> Bool {
+  claim result == (fewest_flags <= flags.size <= flags_in_bundle and is_plantable(gauge, flags))
+
+  if not fewest_flags <= flags.size <= flags_in_bundle or flags.has(gauge) { return false }
+  for i in 1..flags.size {
+    if flags[i] == flags[i - 1] { return false }
+  }
+
+  true
 }
 
 fn is_well_inland(cell: Cell) -> Bool {

@@ -37,6 +37,13 @@ test "a catchment may have 130 or 240 cells, but not 129 or 241" {
     == if is_offered { some(size) } else { none }
 }
 
+test "an answer that she couldn't plant is turned down" {
+  expect can_close_loop(0, [1, 2]) and can_close_loop(0, [1, 2, 1])
+  expect can_close_loop(0, grid.all_cells[1..=30]) and not can_close_loop(0, grid.all_cells[1..=31])
+  expect not can_close_loop(0, []) and not can_close_loop(0, [1])
+  expect not can_close_loop(0, [1, 0, 2]) and not can_close_loop(0, [1, 2, 2])
+}
+
 test "a seed always makes the same site" {
   expect Site.new(3) == Site.new(3) and Site.new(3).drainage != Site.new(4).drainage
 }

@@ -2,12 +2,11 @@
 import ./grid { Area, Cell, Direction, cell_count }
 import ./rope
 import ./score { Score }
-import ./site { Site, catchment_of, flags_in_bundle }
+import ./site { Site, catchment_of, fewest_flags, flags_in_bundle, is_plantable }
+
+part proofs/survey
 
 pub const cups_in_canteen = 10
-
-// With fewer flags, the rope would only run out and back.
-pub const fewest_flags = 2
 
 pub type Refusal =
   | edge_of_map
@@ -34,6 +33,7 @@ pub type Survey {
   pub readonly outcome: Outcome? = none,
 }
   claim @flags.size <= flags_in_bundle and @cups.size <= cups_in_canteen
+  claim is_plantable(@site.gauge, @flags) and (@outcome is none or @flags.size >= fewest_flags)
   claim every cup in @cups { is_truthful(cup, @site) }
   claim if @outcome is some(outcome) { is_fair(outcome, @site, @flags) }
 
@@ -43,6 +43,7 @@ spec fn is_truthful(cup: Cup, site: Site) -> Bool {
 
 spec fn is_fair(outcome: Outcome, site: Site, flags: [Cell]) -> Bool {
   outcome.enclosed == rope.enclosure(rope.around(site.gauge, flags))
+    and outcome.score.correct > 0
     and outcome.score == score.tally(outcome.enclosed, outcome.catchment)
     and every cell in 0..cell_count {
       outcome.catchment[cell] == site.drainage.route(cell).has(site.gauge)
@@ -61,6 +62,8 @@ pub fn Survey.last_post(self) -> Cell { @flags.last() else @site.gauge }
 pub fn Survey.has_tested(self, cell: Cell) -> Bool { @cups.any(cup => cup.source == cell) }
 
 pub fn Survey.walk(edit self, direction: Direction) {
+  claim succeeds == (grid.neighbor(old @walker, direction) is not none)
+  claim if succeeds { grid.neighbor(old @walker, direction) == @walker }
   claim identical(self, Survey { ..old self, walker: @walker })
   claim if fails { identical(self, old self) }
 
@@ -143,6 +146,7 @@ fn storm(site: Site, flags: [Cell]) -> Outcome {
 
   enclosed = rope.enclosure(rope.around(site.gauge, flags))
   catchment = catchment_of(site.drainage, site.gauge)
+  prove enclosed[site.gauge] and catchment[site.gauge]
   Outcome { enclosed, catchment, score: score.tally(enclosed, catchment) }
 }
 
