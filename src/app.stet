@@ -1,10 +1,11 @@
 // The state of the interface, and what the learner can do to it.
 import ./grid { Cell, Direction }
 import ./relief { Relief }
+import ./rope
 import ./score { Score, Verdict }
 import ./site { Site }
 import ./storm { Storm }
-import ./survey { Cup, Refusal, Survey }
+import ./survey { Cup, Refusal, Survey, is_truthful }
 
 // What the learner is told about her last action.
 pub type Notice = refused(Refusal) | flag_pulled | cup_ran(Cup)
@@ -26,28 +27,44 @@ pub type App {
   pub readonly shows_answer: Bool = false,
   pub shows_briefing: Bool = false,
 }
+  // Whatever water she's shown, or told about, runs by these hills' own routes.
+  claim if @pouring is some(pouring) {
+    is_truthful(pouring.cup, @survey.site) and pouring.step < pouring.cup.route.size
+  }
+  claim if @notice is some(:cup_ran(cup)) { is_truthful(cup, @survey.site) }
+  claim if @storm is some(storm) { @survey.outcome is not none and storm.falls_on(@survey.site) }
 
 pub fn App.new(seed: u32, look: Look) -> App {
   site = Site.new(seed)
   App { look, relief: Frozen.of(Relief.new(site)), survey: Survey.new(site) }
 }
 
+pub fn App.is_refused(self) -> Bool { @notice is some(:refused(_)) }
+
 pub fn App.walk(edit self, direction: Direction) {
+  claim if @is_refused() { identical(@survey, old @survey) }
+
   @notice = none
   @survey.walk(direction) catch refusal { @notice = :refused(refusal) }
 }
 
 pub fn App.plant_flag(edit self) {
+  claim if @is_refused() { identical(@survey, old @survey) }
+
   @notice = none
   @survey.plant_flag() catch refusal { @notice = :refused(refusal) }
 }
 
 pub fn App.pull_flag(edit self) {
+  claim if @is_refused() { identical(@survey, old @survey) }
+
   @notice = :flag_pulled
   @survey.pull_flag() catch refusal { @notice = :refused(refusal) }
 }
 
 pub fn App.pour(edit self) {
+  claim if @is_refused() { identical(@survey, old @survey) }
+
   @notice = none
   cup = @survey.pour() catch refusal {
     @notice = :refused(refusal)
@@ -60,6 +77,8 @@ pub fn App.pour(edit self) {
 // The cups whose whole trails are on the map. After the storm, a trail only stays until her next
 // key.
 pub fn App.finished_cups(self) -> List<Cup> {
+  claim every cup in result { is_truthful(cup, @survey.site) }
+
   if @survey.outcome is none {
     return @survey.cups.filter(cup => cup.source != @pouring?.cup.source)
   }
@@ -68,6 +87,8 @@ pub fn App.finished_cups(self) -> List<Cup> {
 }
 
 pub fn App.close_loop(edit self) {
+  claim if @is_refused() { identical(@survey, old @survey) }
+
   @notice = none
   @survey.close_loop() catch refusal {
     @notice = :refused(refusal)
@@ -101,6 +122,20 @@ pub fn App.final_score(self) -> Score? {
 
 // What the storm has shown about this cell so far.
 pub fn App.verdict(self, cell: Cell) -> Verdict? {
+  claim (result is not none)
+    == (@survey.outcome is not none
+      and if @storm is some(storm) { storm.is_decided(cell) } else { true })
+
+  // It agrees with her rope, and with any cup that she pours there, before the storm or after.
+  claim if result is some(verdict) {
+    (verdict is :correct | :wrong)
+      == rope.enclosure(rope.around(@survey.site.gauge, @survey.flags))[cell]
+  }
+
+  claim if result is some(verdict) {
+    (verdict is :correct | :missed) == @survey.site.drainage.route(cell).has(@survey.site.gauge)
+  }
+
   outcome = try @survey.outcome
   if @storm is some(storm) and not storm.is_decided(cell) { return none }
   score.verdict(outcome.enclosed[cell], outcome.catchment[cell])

@@ -8,9 +8,18 @@ const falling_steps = 14
 
 pub type Storm { routes: Frozen<List<List<Cell>>>, gauge: Cell, age: Size = 0 }
 
+// Each cell's drop takes the route that a cup would on these hills.
+pub spec fn Storm.falls_on(self, site: Site) -> Bool {
+  @gauge == site.gauge
+    and @routes.size == cell_count
+    and every cell in 0..cell_count { @routes[cell] == site.drainage.route(cell) }
+}
+
 pub fn Storm.new(site: Site) -> Storm {
+  claim result.falls_on(site)
+
   Storm {
-    routes: Frozen.of(grid.all_cells.map(cell => site.drainage.route(cell))),
+    routes: Frozen.of(List.filled_by(cell_count, cell => site.drainage.route(cell))),
     gauge: site.gauge,
   }
 }

@@ -36,8 +36,15 @@ pub type Survey {
   claim is_plantable(@site.gauge, @flags) and (@outcome is none or @flags.size >= fewest_flags)
   claim every cup in @cups { is_truthful(cup, @site) }
   claim if @outcome is some(outcome) { is_fair(outcome, @site, @flags) }
+  // No move gives a cup back or swaps the hills, and once the loop is closed she can only walk.
+  claim every method {
+    (old @cups).is_prefix_of(@cups) and identical(@site, old @site)
+  }
+  claim every method {
+    old @outcome is none or identical(self, Survey { ..old self, walker: @walker })
+  }
 
-spec fn is_truthful(cup: Cup, site: Site) -> Bool {
+pub spec fn is_truthful(cup: Cup, site: Site) -> Bool {
   cup.route == site.drainage.route(cup.source) and cup.reaches_gauge == cup.route.has(site.gauge)
 }
 

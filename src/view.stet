@@ -50,9 +50,8 @@ fn field(app: App) {
     ui.column(width: :fill, () => sidebar.show(app))
   })
 
-  is_refusal = app.notice is some(:refused(_))
   ui.column(height: :fixed(2), () => ui.text(messages.current(app), style: Style {
-    color: if is_refusal { :yellow } else { :usual },
+    color: if app.is_refused() { :yellow } else { :usual },
   }))
 
   ui.label(key_hints(app), style: Style { dim: true })
