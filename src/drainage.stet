@@ -206,6 +206,7 @@ fn Drainage.steepness(self, from: Cell, to: Cell) -> (Int, Int) {
 
 // Every cell that water poured on `start` runs over, in order.
 pub fn Drainage.route(self, start: Cell) -> List<Cell> {
+  claim never panics
   claim terminates
   claim result.size > 0 and result[0] == start and is_on_edge(result[result.size - 1])
   claim every i in 1..result.size { @downstream(result[i - 1]) == result[i] }
@@ -221,6 +222,7 @@ pub fn Drainage.route(self, start: Cell) -> List<Cell> {
   var route: List<Cell> = [start], here = start
   while @downstream(here) is some(next) {
     decreases @surface[here]
+    invariant route.size + @surface[here] <= 1 + @surface[start]
     invariant route.size > 0 and route[0] == start and route[route.size - 1] == here
     invariant every j in 0..route.size {
       every i in 0..j { @surface[route[i]] > @surface[route[j]] }

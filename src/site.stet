@@ -29,6 +29,25 @@ pub type Site {
   // The flags in the bundle are enough to enclose exactly the catchment.
   claim fewest_flags <= @answer.size <= flags_in_bundle and is_plantable(@gauge, @answer)
   claim rope.enclosure(rope.around(@gauge, @answer)) == catchment_of(@drainage, @gauge)
+  // The gauge is on dry ground, below a catchment that's worth walking.
+  claim not @drainage.is_pond(@gauge)
+  claim smallest_catchment <= cells_drained(@drainage, @gauge) <= largest_catchment
+  claim every cell in 0..cell_count {
+    @streams[cell] == (cells_drained(@drainage, cell) >= stream_flow)
+  }
+
+// The number of cells whose rain runs over this one, counting its own.
+spec fn cells_drained(drainage: Drainage, cell: Cell) -> Int {
+  drained_from(drainage, cell, cell_count)
+}
+
+// The same, but only for the rain on the map's first so many cells.
+spec fn drained_from(drainage: Drainage, cell: Cell, sources: Int) -> Int {
+  require 0 <= sources <= cell_count
+
+  if sources == 0 { return 0 }
+  drained_from(drainage, cell, sources - 1) + Int(drainage.route(sources - 1).has(cell))
+}
 
 // No flag is on the gauge, or on the same cell as the flag before it.
 pub spec fn is_plantable(gauge: Cell, flags: [Cell]) -> Bool {
@@ -79,9 +98,21 @@ fn is_well_inland(cell: Cell) -> Bool {
 
 // For each cell, the number of cells whose rain runs over it.
 fn flows(drainage: Drainage) -> [Int; cell_count] {
+  claim every cell in 0..cell_count { result[cell] == cells_drained(drainage, cell) }
+
   var flow = [0; cell_count]
   for source in 0..cell_count {
-    for cell in drainage.route(source) { flow[cell] += 1 }
+    invariant every cell in 0..cell_count { flow[cell] == drained_from(drainage, cell, source) }
+
+    spec earlier = flow
+    route = drainage.route(source)
+    for step, cell in route {
+      invariant every other in 0..cell_count {
+        flow[other] == earlier[other] + Int(route[..step].has(other))
+      }
+
+      flow[cell] += 1
+    }
   }
 
   flow
