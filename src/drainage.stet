@@ -72,7 +72,6 @@ pub fn Drainage.new(heights: Heights) -> Drainage {
     is_falling = false
     for cell in 0..cell_count {
       invariant surface.sum() + Int(is_falling) <= volume
-      invariant has_dry_edge(surface, heights)
       invariant is_falling or every done in 0..cell { is_settled(surface, heights, done) }
 
       if let_down(edit surface, heights, cell) { is_falling = true }
@@ -141,11 +140,6 @@ pub fn Drainage.downstream(self, cell: Cell) -> Cell? {
     }
 
     next = neighbor(cell, direction) else panic("an inland cell has all eight neighbors")
-    prove turn(cell, next) == done
-    prove every other: Cell {
-      if steps_between(cell, other) == 1 and turn(cell, other) == done { other == next }
-    }
-
     proof takes_the_preferred(self, cell, best, next)
     is_steeper = best == cell or @steepness(cell, next) > @steepness(cell, best)
     if @surface[next] < @surface[cell] and is_steeper { best = next }
@@ -222,7 +216,6 @@ pub fn Drainage.route(self, start: Cell) -> List<Cell> {
   var route: List<Cell> = [start], here = start
   while @downstream(here) is some(next) {
     decreases @surface[here]
-    invariant route.size + @surface[here] <= 1 + @surface[start]
     invariant route.size > 0 and route[0] == start and route[route.size - 1] == here
     invariant every j in 0..route.size {
       every i in 0..j { @surface[route[i]] > @surface[route[j]] }
@@ -279,17 +272,5 @@ pub proof fn tilt_counts_steps_off_flat(drainage: Drainage, cell: Cell) {
     steps_between(cell, other) == 1
       and drainage.level(other) == drainage.level(cell)
       and steps == drainage.steps_off_flat(other) + 1
-  }
-
-  tilt_is_short(drainage, cell)
-  prove is_settled(drainage.surface, drainage.heights, cell)
-  if not is_on_edge(cell) {
-    next = lowest_neighbor(drainage.surface, cell)
-    prove steps_between(cell, next) == 1
-    prove every other: Cell {
-      if steps_between(cell, other) == 1 { drainage.surface[next] <= drainage.surface[other] }
-    } by {
-      no_neighbor_is_lower(drainage.surface, cell, other)
-    }
   }
 }

@@ -30,6 +30,8 @@ pub fn tally(enclosed: Area, catchment: Area) -> Score {
   var score = Score {}
   for cell in 0..cell_count {
     invariant score.correct == range_list(0, cell).count(done => enclosed[done] and catchment[done])
+
+    // This one is kept so that the three read alike.
     invariant score.wrong
       == range_list(0, cell).count(done => enclosed[done] and not catchment[done])
 

@@ -153,6 +153,8 @@ fn storm(site: Site, flags: [Cell]) -> Outcome {
 
   enclosed = rope.enclosure(rope.around(site.gauge, flags))
   catchment = catchment_of(site.drainage, site.gauge)
+
+  // So the match always has something to divide by.
   prove enclosed[site.gauge] and catchment[site.gauge]
   Outcome { enclosed, catchment, score: score.tally(enclosed, catchment) }
 }

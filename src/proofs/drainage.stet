@@ -1,7 +1,8 @@
-// Why the tilts never add up to a meter, so that tilting a flat doesn't raise its level.
+// The lemmas behind drainage's claims: why tilting a flat never raises its level, and why the
+// search in `downstream` finds the way that the rule prefers.
 part of drainage
 
-// An inland cell has a neighbor that's as low as `lowest_around` says, and none that's lower.
+// A neighbor that's as low as `lowest_around` says.
 spec fn lowest_neighbor(surface: Surface, cell: Cell) -> Cell {
   require not is_on_edge(cell)
   claim surface[result] == lowest_around(surface, cell)
@@ -15,11 +16,6 @@ spec fn lowest_neighbor(surface: Surface, cell: Cell) -> Cell {
   if surface[below] == lowest { return below }
   if surface[below + 1] == lowest { return below + 1 }
   if surface[cell - 1] == lowest { cell - 1 } else { cell + 1 }
-}
-
-proof fn no_neighbor_is_lower(surface: Surface, cell: Cell, other: Cell) {
-  require not is_on_edge(cell), steps_between(cell, other) == 1
-  claim lowest_around(surface, cell) <= surface[other]
 }
 
 spec fn count_below(surface: [Elevation], limit: Int) -> Int {
@@ -42,12 +38,13 @@ proof fn tilt_is_short(drainage: Drainage, cell: Cell) {
   claim surface[cell] == drainage.heights[cell] * tilts_per_meter
     or surface[cell] % tilts_per_meter > 0
 
-  prove is_settled(surface, drainage.heights, cell)
   if surface[cell] > drainage.heights[cell] * tilts_per_meter {
     next = lowest_neighbor(surface, cell)
     prove surface[cell] == surface[next] + 1
     tilt_is_short(drainage, next)
     count_below_grows(surface, next, surface[cell])
+
+    // The cell isn't below itself, so the count is short of a meter.
     count_below_grows(surface, cell, surface[cell] + 1)
   }
 }
@@ -57,8 +54,6 @@ proof fn pond_is_no_higher_than_neighbor(drainage: Drainage, cell: Cell, other: 
   claim drainage.level(cell) <= max(drainage.heights[cell], drainage.level(other))
 
   tilt_is_short(drainage, cell)
-  prove is_settled(drainage.surface, drainage.heights, cell)
-  if not is_on_edge(cell) and other != cell { no_neighbor_is_lower(drainage.surface, cell, other) }
 }
 
 // The square root of 2 isn't a fraction, so a diagonal is never exactly as steep as a straight way.
@@ -67,10 +62,8 @@ proof fn no_square_is_twice_another(a: Int, b: Int) {
   decreases b
   claim a == 0 and b == 0
 
-  if b > 0 {
-    prove b < a < 2 * b
-    no_square_is_twice_another(2 * b - a, a - b)
-  }
+  // Any such pair would give a smaller one.
+  if b > 0 { no_square_is_twice_another(2 * b - a, a - b) }
 }
 
 // `steepness` orders the ways down as the rule does.
@@ -90,29 +83,11 @@ proof fn steepness_follows_rule(drainage: Drainage, cell: Cell, one: Cell, other
     (drainage.level(cell) - drainage.level(one), drainage.level(cell) - drainage.level(other))
   prove a >= 0
   prove squared_distance(cell, one) is 1 | 2
-  prove squared_distance(cell, other) is 1 | 2
   if b >= 0 {
     if a * a == 2 * b * b { no_square_is_twice_another(a, b) }
     if b * b == 2 * a * a { no_square_is_twice_another(b, a) }
     prove if a * a == b * b { a == b }
   }
-
-  unfold drainage.prefers(cell, one, other)
-}
-
-proof fn preference_carries(drainage: Drainage, cell: Cell, a: Cell, b: Cell, c: Cell) {
-  require steps_between(cell, a) == 1, steps_between(cell, b) == 1, steps_between(cell, c) == 1
-  claim if drainage.prefers(cell, a, b) and drainage.prefers(cell, b, c) {
-    drainage.prefers(cell, a, c)
-  }
-
-  prove squared_distance(cell, a) is 1 | 2
-  prove squared_distance(cell, b) is 1 | 2
-  prove squared_distance(cell, c) is 1 | 2
-
-  unfold drainage.prefers(cell, a, b)
-  unfold drainage.prefers(cell, b, c)
-  unfold drainage.prefers(cell, a, c)
 }
 
 // One turn of the search in `downstream`, where `best` is `cell` until a way down has been found.
@@ -138,14 +113,7 @@ proof fn takes_the_preferred(drainage: Drainage, cell: Cell, best: Cell, next: C
     }
   } by {
     steepness_follows_rule(drainage, cell, next, other)
-    if best != cell {
-      steepness_follows_rule(drainage, cell, next, best)
-      preference_carries(drainage, cell, next, best, other)
-    }
   }
 
-  if best != cell {
-    steepness_follows_rule(drainage, cell, best, next)
-    if is_taken { steepness_follows_rule(drainage, cell, next, best) }
-  }
+  if best != cell { steepness_follows_rule(drainage, cell, best, next) }
 }

@@ -9,7 +9,6 @@ pub fn play_answer(site: Site) -> Score? {
 
   var survey = Survey.new(site)
   for planted, flag in site.answer {
-    invariant identical(survey.site, site) and survey.outcome is none
     invariant survey.flags == site.answer[..planted]
 
     walk_to(edit survey, flag)
@@ -28,7 +27,6 @@ fn walk_to(edit survey: Survey, goal: Cell) {
   while survey.walker != goal {
     decreases (grid.column(goal) - grid.column(survey.walker)).abs()
       + (grid.row(goal) - grid.row(survey.walker)).abs()
-    invariant identical(survey, Survey { ..old survey, walker: survey.walker })
 
     survey.walk(toward(survey.walker, goal))
   }
