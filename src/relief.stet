@@ -96,3 +96,20 @@ test "water is drawn on every stream and pond, even at the map's edge, and nowhe
     expect (relief.half(cell, 0).0 == water) == (site.streams[cell] or site.drainage.is_pond(cell))
   }
 }
+
+test "each dry pixel has the tint of the land around it, give or take its shade" {
+  site = Site.new(each(1, 2, 3))
+  relief = Relief.new(site)
+  for cell in grid.all_cells {
+    expect level_at(site, F64(column(cell)), F64(row(cell))) == F64(site.drainage.level(cell))
+
+    near = grid.all_cells.filter(other => grid.steps_between(cell, other) <= 1)
+    shares = near.map(other => F64(site.drainage.level(other) - 100) / 495.0).sorted()
+    darkest = tint(shares[0]).mix(paint.black, 0.25)
+    lightest = tint(shares[shares.size - 1]).mix(paint.white, 0.08)
+    (left, right) = (relief.half(cell, 0), relief.half(cell, 1))
+    for pixel in [left.0, left.1, right.0, right.1] {
+      expect pixel == water or darkest.red <= pixel.red <= lightest.red
+    }
+  }
+}

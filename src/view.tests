@@ -62,10 +62,32 @@ fn Player.characters(self) -> List<List<tui.Run>> {
     .map(char => tui.Run { text: "{char}", style: run.style })))
 }
 
+// The two characters that show a cell.
+fn halves(screen: [List<tui.Run>], cell: Cell) -> [tui.Run] {
+  screen[grid.row(cell)][2 * grid.column(cell)..][..2]
+}
+
 test "she starts at the gauge" {
   player = Player.new(4294967295)
   expect player.marks_on(player.app.survey.site.gauge) == "@G"
   expect player.sees("Hills 4294967295") and not player.sees("…")
+}
+
+test "the map shows each cell's relief in its place, and the legend explains the marks" {
+  player = Player.new()
+  screen = player.characters()
+  for cell in grid.all_cells {
+    if cell == player.app.survey.site.gauge { continue }
+    for side in 0..2 {
+      (upper, lower) = player.app.relief.half(cell, side)
+      style = halves(screen, cell)[side].style
+      expect style.color == upper.color() and style.background == lower.color()
+    }
+  }
+
+  for entry in ["@ you", "G gauge", "⚑ flag", "● rope", "Y ran to gauge", "N ran elsewhere"] {
+    expect player.sees(entry)
+  }
 }
 
 test "each key walks its own way" {
@@ -214,6 +236,14 @@ test "a cup's drop follows its route a cell at a time, and only then gives its a
   expect player.marks_on(source) == "@{badge}" and player.session.next_timeout() is none
 }
 
+test "standing on her own flag doesn't hide a cup's answer" {
+  var player = Player.new()
+  player.go_to(cell_at(13, 14))
+  player.press("fc")
+  player.wait_for_water()
+  expect player.marks_on(cell_at(13, 14)) == "@Y"
+}
+
 test "a trail's arrows lead along the route" {
   arrows = Map.of_pairs([
     ("↑", Direction.north),
@@ -267,6 +297,15 @@ test "a cup on a dry flat says so, and one on a plain slope speaks of neither" {
   expect player.sees("On flat ground") == on_flat
 }
 
+test "a cup's story stops at the gauge, whatever lies below it" {
+  var player = Player.new(0)
+  site = player.app.survey.site
+  expect site.drainage.route(site.gauge).any(cell => site.drainage.is_flat(cell))
+  player.press("c")
+  player.wait_for_water()
+  expect player.sees("Yes: that water") and not player.sees("hollow") and not player.sees("flat")
+}
+
 test "cups that are poured in a hurry all leave their answers, until they run out" {
   var player = Player.new()
   player.go_to(cell_at(5, 10))
@@ -286,6 +325,15 @@ test "walking the answer ends in a storm, and a perfect score" {
   expect player.sees("/") and not player.sees("Match")
   player.wait_for_water()
   expect player.sees("0 wrongly enclosed, 0 missed. Match: 100%") and player.sees("Well walked")
+}
+
+test "a loop that's one flag short of the answer isn't called perfect" {
+  var player = Player.new()
+  player.walk_loop(copy player.app.survey.site.answer[1..])
+  player.press("\r")
+  player.press("\x1b")
+  expect player.app.final_score() is some(score) and 90 <= score.percent() < 100
+  expect not player.sees("100%") and not player.sees("Well walked")
 }
 
 test "the storm marks and counts just the cells that a rectangle got wrong or missed" {
@@ -313,6 +361,8 @@ test "the storm marks and counts just the cells that a rectangle got wrong or mi
   }
 
   expect player.sees("{correct} correctly enclosed, {wrong} wrongly enclosed, {missed} missed.")
+  percent = 100 * correct / (correct + wrong + missed)
+  expect player.sees("Match: {percent}%") and player.sees("Match {percent}%")
   for (name, count) in [("correct", correct), ("x wrong", wrong), ("+ missed", missed)] {
     expect player.frame.text()
       .lines()
@@ -333,7 +383,7 @@ fn hue(color: tui.Color) -> Hue {
 // The hues that the ground shows on a cell. The walker, the gauge and a flag hide their part of it.
 fn ground_hues(screen: [List<tui.Run>], cell: Cell) -> Set<Hue> {
   var hues = Set<Hue>()
-  for half in screen[grid.row(cell)][2 * grid.column(cell)..][..2] {
+  for half in halves(screen, cell) {
     if half.text is not "@" | "G" | "⚑" { hues.add(hue(half.style.background)) }
     if half.text == "▀" { hues.add(hue(half.style.color)) }
   }
@@ -383,7 +433,7 @@ test "on the map of digits, the storm does that in the terminal's own colors" {
   screen = player.characters()
   for cell in grid.all_cells {
     if cell == player.app.survey.site.gauge { continue }
-    colors = screen[grid.row(cell)][2 * grid.column(cell)..][..2].map(half => half.style.color)
+    colors = halves(screen, cell).map(half => half.style.color)
     earned = player.hue_earned(cell)
     expect colors.has(:cyan) == (earned is :blue)
     expect colors.has(:red) == (earned is :red)
@@ -404,9 +454,15 @@ test "a cell gets its color just when its own drop passes the gauge or leaves th
 
   for steps in 0..(routes.map(route => route.size).max() else 0) {
     screen = player.characters()
+    drops = Set.of(routes.filter_map(route => route.get(steps)))
     for cell, route in routes {
       has_run = steps >= (route.find(site.gauge) else route.size)
       expect (player.app.verdict(cell) is not none) == has_run
+
+      // The mark of a mistake hides a drop.
+      is_marked = has_run and earned[cell] is :red | :yellow
+      expect halves(screen, cell).any(half => half.text == "•")
+        == (drops.has(cell) and not is_marked)
       expect ground_hues(screen, cell)
         .all(seen => seen == if has_run { earned[cell] } else { :dull })
     }
@@ -467,6 +523,7 @@ test "after the storm, a shows a perfect loop and then her own again" {
   var player = Player.after_storm(1)
   player.press("a")
   expect player.flags_shown() == Set.of(player.app.survey.site.answer)
+  expect player.sees("This loop of {player.app.survey.site.answer.size} flags")
   player.press("a")
   expect player.flags_shown() == Set.of(player.app.survey.flags)
 }
@@ -475,7 +532,7 @@ test "after the storm, a shows a perfect loop and then her own again" {
 fn Player.rope_shown(self) -> grid.Area {
   screen = @characters()
   grid.area_where(cell => {
-    screen[grid.row(cell)][2 * grid.column(cell)..][..2].any(half => half.text is "●" | "⚑" | "G")
+    halves(screen, cell).any(half => half.text is "●" | "⚑" | "G")
   })
 }
 
@@ -509,6 +566,19 @@ test "a closed rectangle is drawn with all four sides" {
     (x, y) = (grid.column(cell), grid.row(cell))
     4 <= x <= 20 and 2 <= y <= 12 and (x is 4 | 20 or y is 2 | 12)
   })
+}
+
+test "after the storm, a free cup shows the storm's own answer until her next step" {
+  (source, badge) = each((cell_at(13, 14), "Y"), (cell_at(3, 16), "N"))
+  var player = Player.after_storm(1)
+  player.go_to(source)
+  before = player.marks_on(source)
+  expect before == if badge == "Y" { "@+" } else { "@" }
+  player.press("c")
+  player.wait_for_water()
+  expect player.marks_on(source) == "@{badge}"
+  player.press("lh")
+  expect player.marks_on(source) == before
 }
 
 test "after the storm, r and n start afresh" {
