@@ -17,7 +17,7 @@
 - Water runs to the steepest of a cell's eight neighbors, where a diagonal is √2 times as far. Equal slopes go to the neighbor that's nearer a way off its flat, and then in the order N, E, S, W, NE, SE, SW, NW.
 - Water that reaches a cell on the map's edge has left the map.
 - A hollow shows as a pond, and the sidebar gives its water level with a `~`. Lower neighbors are dimmed there.
-- A stream shows where the rain of at least 14 cells has gathered.
+- A stream shows where the rain of at least 14 cells has gathered, even on the map's edge.
 - The gauge is on dry ground, and its catchment has 130 to 240 cells, counting its own.
 - Hills are numbered from 0 to 4294967295, and the next after the last is 0. Random ones are below 10000.
 - Walking is free, and nothing blocks it but the map's edge.

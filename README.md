@@ -24,17 +24,31 @@ It needs a terminal of at least 80 by 24. When you quit, it prints the score of 
 The ground under the rope counts as enclosed. The storm turns land blue if you enclosed it correctly, red with an `x` if you enclosed it wrongly, and yellow with a `+` if you missed it, and it counts each kind. After that, cups are free, so you can find out why.
 
 ## What's proved
-- On any land, water from any cell runs from neighbor to neighbor to the map's edge. It never comes back to a cell, and its level never rises.
-- Every cup and the storm use those same routes, so the storm never contradicts a cup.
-- Given the cells under the rope, the loop encloses exactly the land that they cover or fence in. A straight stretch of rope has no gaps.
-- The three counts are exact, and the match is 100% only when nothing is wrong or missed.
-- Before the storm, you can test at most 10 cells and have at most 30 flags standing. A step, flag, cup or closing that's refused leaves your survey as it was.
+**The water,** on any land:
+- From any cell it runs from neighbor to neighbor to the map's edge. It never comes back to a cell, and its level never rises.
+- It takes the steepest way down. Of equal ways it takes the one that's nearer a way off its flat, and then the first in the order N, E, S, W, NE, SE, SW, NW.
+- A hollow fills just to its lowest rim. Every way out crosses ground that's at least as high as the water, and the water's own way crosses none that's higher.
+- Every cup, and each drop of the storm, is given those same routes. So a cell's verdict never contradicts a cup, whether you pour it before the storm or after.
+
+**The rope and the score:**
+- A stretch of rope has no gaps or detours, and stays within half a cell of the straight line.
+- A closed loop covers just the stretches from the gauge to each flag in turn, and back. It encloses exactly the land that they cover or fence in.
+- The three counts are exact. The match is rounded down, and is 100% only when nothing is wrong or missed.
+
+**Your survey:**
+- Before the storm, you can't test more cells than you have cups, or have more flags standing than the bundle holds. No move gives a cup back, or changes a loop that's closed.
+- No flag stands on the gauge, or on the cell of the one before it.
+- A step, flag, cup or closing is refused just when the rules say so, and then it leaves your survey as it was.
+- A stream is wherever enough rain has gathered, and the gauge is on dry ground.
+
+The proofs stop short of the screen: they cover the routes, verdicts and score that it's given, and not what it draws or which move a key makes. They take the grid's definitions of an edge and a neighbor as given, and don't rule out a crash in the rest of the program.
 
 ## What's checked at run time
-Before any hills are offered, the program finds a loop of at most 30 flags that encloses their catchment exactly. If it can't, it makes other hills.
+Before any hills are offered, the program checks the size of their catchment, and finds a loop that encloses it exactly and that the rules allow you to plant. If it can't, it makes other hills. It's proved that no hills skip those checks, and that you can then walk that loop with no move refused and score 100%.
 
 ## What's only tested
-- That water takes the steepest way down and the shortest way off a flat, and that a hollow fills just to its lowest rim.
-- That the rope is straight and joins the flags in order.
-- That the search for hills ends, and that their perfect loop can be walked and planted.
-- The keys, and all that's drawn or printed, including the animations of cups and the storm.
+- That the search for hills ends.
+- That numbered hills stay the same. The heights and gauges of hills 0 to 99, 9999 and 4294967295 are pinned.
+- The numbers in the rules: 30 flags, 10 cups, two flags to close a loop, 14 cells to a stream, and 130 to 240 to a catchment.
+- That a rope lies on the same cells whichever way you walk it.
+- The keys, and all that's drawn or printed. That includes the relief, the rope, the storm's colors, the sidebar, and how cups and the storm move a step at a time and when each cell gets its color.
