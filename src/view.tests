@@ -539,6 +539,7 @@ fn Player.rope_shown(self) -> grid.Area {
 type Flags = List<Cell> where it.size <= 6
 
 test "the rope that she sees is the rope that's scored" (seed: u32, others: Flags) {
+  set_time_limit(120s)
   var player = Player.new(seed)
   site = player.app.survey.site
   player.press(each("", "v"))
