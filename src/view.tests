@@ -317,6 +317,21 @@ test "cups that are poured in a hurry all leave their answers, until they run ou
   }
 }
 
+test "a cup that's refused isn't given the answer of the one that's still running" {
+  var player = Player.new()
+  site = player.app.survey.site
+  player.press("cj".repeat(9))
+  player.go_to(cell_at(13, 14))
+  player.press("c")
+  player.go_to(cell_at(3, 14))
+  player.press("c")
+  expect player.sees("no cups left") and not site.drainage.route(cell_at(3, 14)).has(site.gauge)
+
+  player.wait_for_water()
+  expect not player.sees("the spot is in the catchment")
+  expect player.sees("back at the Y")
+}
+
 test "walking the answer ends in a storm, and a perfect score" {
   var player = Player.new()
   player.walk_loop(player.app.survey.site.answer)
