@@ -597,6 +597,36 @@ test "after the storm, a free cup shows the storm's own answer until her next st
   expect player.marks_on(source) == before
 }
 
+// The two lines under the map, as one.
+fn Player.message(self) -> Text {
+  @frame.text().lines()[21..23].map(line => line.trim()).join(" ")
+}
+
+type Stroll = List<Direction> where it.size <= 4
+
+test "a cup's answer points to where it was poured" (seed: u32, source: Cell, stroll: Stroll) {
+  set_time_limit(120s)
+  var player = if each(true, false) { Player.after_storm(seed) } else { Player.new(seed) }
+  player.go_to(source)
+  player.press("c")
+  for direction in stroll {
+    player.session.send_event(:key(keys_to_walk(direction)[0], :plain))
+  }
+
+  player.wait_for_water()
+
+  site = player.app.survey.site
+  drains = site.drainage.route(source).has(site.gauge)
+  badge = if drains { "Y" } else { "N" }
+  is_here = player.app.survey.walker == source
+  words = player.message()
+  expect words.contains("spot is in the catchment") == (is_here and drains)
+  expect words.contains("spot is outside") == (is_here and not drains)
+  expect words.contains("back at the {badge}") == not is_here
+  expect words.contains("ran past the gauge") == drains and not words.contains("…")
+  expect player.marks_on(source).contains(badge)
+}
+
 test "after the storm, r and n start afresh" {
   (seed, key, next) = each((u32(1), "r", u32(1)), (1, "n", 2), (4294967295, "n", 0))
   var player = Player.after_storm(seed)
