@@ -24,6 +24,7 @@
 - A flag can't be planted on the gauge, or twice running on one cell. A loop needs at least two.
 - A rope may cross itself. All the land that it fences in is enclosed.
 - Pouring again on a tested cell replays that cup, and costs nothing.
+- She can walk on while a cup runs. Its answer then speaks of the `Y` or `N` that she left behind, and not of where she stands.
 - The match is correct ÷ (correct + wrong + missed), rounded down.
 - While the storm runs, only Esc and `q` work. In a window that's too small, only `q` does, and the water waits.
 - The map starts as digits if the terminal has fewer than 256 colors, or NO_COLOR is set.

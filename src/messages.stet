@@ -1,14 +1,13 @@
 // What the two lines under the map say.
 import ./app { App }
 import ./score { Score }
-import ./site { Site }
 import ./survey { Cup, Refusal, Survey }
 
 pub fn current(app: App) -> Text {
   match app.notice {
     some(:refused(refusal)) => explain(refusal)
     some(:flag_pulled) => "Your latest flag is back in the bundle."
-    some(:cup_ran(cup)) => describe_cup(cup, app.survey.site)
+    some(:cup_ran(cup)) => describe_cup(cup, app.survey)
     none if app.pouring is not none => "Watch where the water runs."
     none if app.storm is some(storm) =>
       "A drop falls on every cell. Drops counted at the gauge: {storm.drops_gauged()}"
@@ -40,13 +39,17 @@ fn lesson(score: Score) -> Str {
   }
 }
 
-fn describe_cup(cup: Cup, site: Site) -> Text {
-  verdict = if cup.reaches_gauge {
-    "Yes: that water ran past the gauge, so the spot is in the catchment."
-  } else {
-    "No: that water left the map without passing the gauge, so the spot is outside."
-  }
+// She may have walked on while the cup ran, and mustn't take its answer for where she stands now.
+table cup_verdict(is_at_source: Bool, reaches_gauge: Bool) -> Str {
+  true  | true  => "Yes: that water ran past the gauge, so the spot is in the catchment."
+  true  | false => "No: that water left the map without passing the gauge, so the spot is outside."
+  false | true  => "The cup that you poured back at the Y ran past the gauge."
+  false | false => "The cup that you poured back at the N left the map without passing the gauge."
+}
 
+fn describe_cup(cup: Cup, survey: Survey) -> Text {
+  verdict = cup_verdict(survey.walker == cup.source, cup.reaches_gauge)
+  site = survey.site
   drainage = site.drainage
   before_gauge = cup.route[..cup.route.find(site.gauge) else cup.route.size - 1]
   if before_gauge.any(cell => drainage.is_pond(cell)) {

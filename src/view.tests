@@ -613,6 +613,7 @@ test "a cup's answer points to where it was poured" (seed: u32, source: Cell, st
     player.session.send_event(:key(keys_to_walk(direction)[0], :plain))
   }
 
+  player.render()
   player.wait_for_water()
 
   site = player.app.survey.site
