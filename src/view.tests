@@ -440,6 +440,40 @@ test "the storm leaves correct land blue, wrong land red and missed land yellow"
   expect [10, 11, 12].map(y => hue(screen[y][63].style.background)) == [Hue.blue, :red, :yellow]
 }
 
+// Rounds the screen's colors as a terminal with only 256 of them would show them.
+fn Player.round_colors(edit self) {
+  var terminal = tui.Pane.new(80, 24, 0)
+  _ = terminal.push(@frame.runs().map(line => tui.format_runs(line, :ansi256)).join("\r\n"))
+  @frame = terminal.frame(0)
+}
+
+// The red, green and blue of a color on the shaded map. Numbered ones are a cube, and then grays.
+fn channels(color: tui.Color) -> [Int; 3] {
+  levels = [0, 95, 135, 175, 215, 255]
+  match color {
+    :rgb(red, green, blue) => [Int(red), Int(green), Int(blue)]
+    :numbered(n) if n >= 232 => [8 + 10 * (Int(n) - 232); 3]
+    :numbered(n) if n >= 16 => [
+      levels[(n - 16) / 36],
+      levels[(n - 16) / 6 % 6],
+      levels[(n - 16) % 6],
+    ]
+    else => panic("the shaded map doesn't use the terminal's own colors")
+  }
+}
+
+test "with 256 colors, the storm doesn't redden a ridge that she rightly left out" {
+  var player = Player.new()
+  player.close_rectangle()
+  player.press("\x1b")
+  player.round_colors()
+  screen = player.characters()
+  for cell in grid.all_cells {
+    [red, green, _] = channels(halves(screen, cell)[1].style.background)
+    if player.hue_earned(cell) is :dull { expect red <= green }
+  }
+}
+
 test "on the map of digits, the storm does that in the terminal's own colors" {
   var player = Player.new()
   player.close_rectangle()
