@@ -608,6 +608,37 @@ test "the rope that she sees is the rope that's scored" (seed: u32, others: Flag
     == grid.area_where(cell => site.drainage.route(cell).has(site.gauge))
 }
 
+type StormAge = Int where 0 <= it <= 50
+
+test "only a mistake is ever red or yellow in the storm" (seed: u32, others: Flags, age: StormAge) {
+  set_time_limit(120s)
+  var player = Player.new(seed)
+  player.walk_loop([cell_at(0, 0), cell_at(0, 20)] + others)
+  player.press("\r")
+  for _ in 0..age { player.app.tick() }
+  if each(true, false) { player.app.skip_storm() }
+  player.render()
+  if each(true, false) { player.round_colors() }
+
+  screen = player.characters()
+  for cell in grid.all_cells {
+    for half in halves(screen, cell) {
+      if half.text is "@" | "G" | "⚑" { continue }
+      var grounds: List<tui.Color> = [half.style.background]
+      if half.text == "▀" { grounds.push(half.style.color) }
+      for ground in grounds {
+        [red, green, blue] = channels(ground)
+        match player.app.verdict(cell) {
+          some(:wrong) => expect red > green + 60 and red > blue + 60
+          some(:missed) => expect red > blue + 100 and green > blue + 100
+          some(:correct) => expect blue > red
+          some(:outside) | none => expect red <= green and red <= blue
+        }
+      }
+    }
+  }
+}
+
 test "a closed rectangle is drawn with all four sides" {
   var player = Player.new()
   player.close_rectangle()
