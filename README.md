@@ -21,7 +21,7 @@ It needs a terminal of at least 80 by 24. When you quit, it prints the score of 
 | `v` | Switch between shaded hills and height digits. |
 | `?`, `q` | Help, quit. |
 
-The ground under the rope counts as enclosed. The storm turns land blue if you enclosed it correctly, red with an `x` if you enclosed it wrongly, and yellow with a `+` if you missed it, and it counts each kind. After that, cups are free, so you can find out why.
+The ground under the rope counts as enclosed. The storm turns land blue if you enclosed it correctly, red with an `x` if you enclosed it wrongly, and yellow with a `+` if you missed it, and it counts each kind. The rest goes gray. After that, cups are free, so you can find out why.
 
 ## What's proved
 **The water,** on any land:

@@ -56,7 +56,7 @@ fn draw_digit(edit frame: Frame, app: App, cell: Cell, shown: [Mark]) {
 // Land is dark under the clouds, until the storm gives it a color.
 fn weathered(ground: Paint, app: App, verdict: Verdict?) -> Paint {
   if verdict is some(known) { return marks.stained(ground, known) }
-  if app.storm is none { ground } else { ground.mix(paint.black, 0.45) }
+  if app.storm is none { ground } else { ground.without_warmth().mix(paint.black, 0.45) }
 }
 
 // A cell has room for two marks. She hides her gear, and not the water that she's watching.

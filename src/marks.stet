@@ -58,7 +58,7 @@ pub fn stained(ground: Paint, verdict: Verdict) -> Paint {
     :correct => ground.mix(hex(0x2aa9e0), 0.55)
     :wrong => ground.mix(hex(0xff3b30), 0.8)
     :missed => ground.mix(hex(0xffc400), 0.85)
-    :outside => ground.mix(hex(0x303030), 0.5)
+    :outside => ground.without_warmth().mix(hex(0x303030), 0.5)
   }
 }
 

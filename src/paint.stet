@@ -19,7 +19,16 @@ pub fn Paint.mix(self, other: Paint, share: F64) -> Paint {
   }
 }
 
-pub fn Paint.is_dark(self) -> Bool { 0.3 * @red + 0.6 * @green + 0.1 * @blue < 115.0 }
+fn Paint.brightness(self) -> F64 { 0.3 * @red + 0.6 * @green + 0.1 * @blue }
+
+pub fn Paint.is_dark(self) -> Bool { @brightness() < 115.0 }
+
+// Turns land gray, and leaves water blue. Just dimming it won't do where red and yellow have a
+// meaning, since a terminal with 256 colors rounds a dim tan to brick red or olive.
+pub fn Paint.without_warmth(self) -> Paint {
+  gray = @brightness()
+  Paint { red: gray, green: gray, blue: max(@blue, gray) }
+}
 
 pub fn Paint.color(self) -> tui.Color { :rgb(channel(@red), channel(@green), channel(@blue)) }
 
