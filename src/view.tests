@@ -297,6 +297,21 @@ test "a cup on a dry flat says so, and one on a plain slope speaks of neither" {
   expect player.sees("On flat ground") == on_flat
 }
 
+test "she's told that rain on the map's edge runs off it, though the ground slopes inland" {
+  var player = Player.new(11)
+  site = player.app.survey.site
+  (source, below) = (cell_at(5, 0), cell_at(4, 1))
+  expect site.drainage.level(source) - site.drainage.level(below) == 95
+  expect site.drainage.route(below).has(site.gauge)
+
+  player.go_to(source)
+  player.press("c")
+  player.wait_for_water()
+  expect player.sees("No: that water") and player.sees("map's edge always runs off")
+  player.press("?")
+  expect player.sees("map's edge always runs off")
+}
+
 test "a cup's story stops at the gauge, whatever lies below it" {
   var player = Player.new(0)
   site = player.app.survey.site
