@@ -3,6 +3,7 @@
 ## Open questions about the spec
 - **Is the loop her footsteps, or her flags?** We chose the flags. A rope runs straight from the gauge to each flag in turn and back, so she can wander off to pour a cup without spoiling her loop.
 - **Does the ground under the rope count?** It counts as enclosed, since the gauge is both on the rope and in its own catchment. A ridge cell drains to one side only, so a perfect rope lies on the outermost cells that drain to the gauge.
+- **Should rain on the map's edge run inland where the ground slopes that way?** Today it leaves the map, and the briefing and a cup poured there say so. About a third of all hills have an edge cell whose steepest way leads into the catchment, and roping it in counts as wrong. Letting that rain run inland, or turning such hills down, would change the numbered hills.
 
 ## Rules that must always hold
 1. Wherever I pour, the water takes one definite route, cell by neighboring cell, to the map's edge. It never stalls or circles, even on a flat or in a hollow.
@@ -15,7 +16,6 @@
 
 ## Other rules
 - Water runs to the steepest of a cell's eight neighbors, where a diagonal is √2 times as far. Equal slopes go to the neighbor that's nearer a way off its flat, and then in the order N, E, S, W, NE, SE, SW, NW.
-- Water that reaches a cell on the map's edge has left the map.
 - A hollow shows as a pond, and the sidebar gives its water level with a `~`. Lower neighbors are dimmed there.
 - A stream shows where the rain of at least 14 cells has gathered, even on the map's edge.
 - The gauge is on dry ground, and its catchment has 130 to 240 cells, counting its own.

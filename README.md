@@ -26,7 +26,7 @@ The ground under the rope counts as enclosed. The storm turns land blue if you e
 ## What's proved
 **The water,** on any land:
 - From any cell it runs from neighbor to neighbor to the map's edge. It never comes back to a cell, and its level never rises.
-- It takes the steepest way down. Of equal ways it takes the one that's nearer a way off its flat, and then the first in the order N, E, S, W, NE, SE, SW, NW.
+- On the map's edge it leaves the map, even if the ground slopes inland. Anywhere else it takes the steepest way down. Of equal ways it takes the one that's nearer a way off its flat, and then the first in the order N, E, S, W, NE, SE, SW, NW.
 - A hollow fills just to its lowest rim. Every way out crosses ground that's at least as high as the water, and the water's own way crosses none that's higher.
 - Every cup, and each drop of the storm, is given those same routes. So a cell's verdict never contradicts a cup, whether you pour it before the storm or after.
 

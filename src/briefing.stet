@@ -10,7 +10,7 @@ pub fn show() {
   )
   ui.label("")
   ui.text(
-    "Water takes the steepest way down. It crosses a flat toward the nearest way off, and fills a hollow until it spills over the lowest rim."
+    "Water takes the steepest way down. It crosses a flat toward the nearest way off, and fills a hollow until it spills over the lowest rim. Rain on the map's edge always runs off it, whatever the slope."
   )
   ui.label("")
   key("arrows", "walk, as do h j k l; 7 9 1 3 go diagonally")

@@ -1,5 +1,6 @@
 // What the two lines under the map say.
 import ./app { App }
+import ./grid
 import ./score { Score }
 import ./survey { Cup, Refusal, Survey }
 
@@ -52,7 +53,9 @@ fn describe_cup(cup: Cup, survey: Survey) -> Text {
   site = survey.site
   drainage = site.drainage
   before_gauge = cup.route[..cup.route.find(site.gauge) else cup.route.size - 1]
-  if before_gauge.any(cell => drainage.is_pond(cell)) {
+  if grid.is_on_edge(cup.source) {
+    "{verdict} Rain on the map's edge always runs off it, whatever the slope."
+  } else if before_gauge.any(cell => drainage.is_pond(cell)) {
     "{verdict} On the way it filled a hollow, and spilled over the lowest rim."
   } else if before_gauge.any(cell => drainage.is_flat(cell)) {
     "{verdict} On flat ground it made for the nearest way down."

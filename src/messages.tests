@@ -1,4 +1,3 @@
-import ./grid
 import ./site { Site }
 
 // She's taught that water takes the steepest way down, so any other first step needs a reason. The
