@@ -30,7 +30,7 @@ pub type Site {
   claim fewest_flags <= @answer.size <= flags_in_bundle and is_plantable(@gauge, @answer)
   claim rope.enclosure(rope.around(@gauge, @answer)) == catchment_of(@drainage, @gauge)
   // The gauge is on dry ground, below a catchment that's worth walking.
-  claim not @drainage.is_pond(@gauge)
+  claim @drainage.level(@gauge) == @drainage.heights[@gauge]
   claim smallest_catchment <= cells_drained(@drainage, @gauge) <= largest_catchment
   claim every cell in 0..cell_count {
     @streams[cell] == (cells_drained(@drainage, cell) >= stream_flow)

@@ -81,7 +81,7 @@ pub fn Survey.plant_flag(edit self) {
   claim succeeds
     == (@outcome is none
       and (old @flags).size < flags_in_bundle
-      and @walker != (old self).last_post()
+      and (old @flags).last() != @walker
       and @walker != @site.gauge)
   claim if succeeds { @flags == old @flags + [@walker] } else { identical(self, old self) }
   claim identical(self, Survey { ..old self, flags: @flags })
@@ -109,7 +109,7 @@ pub fn Survey.pull_flag(edit self) {
 
 // Pours a cup where she stands. That's free on a cell that she has tested, and after the storm.
 pub fn Survey.pour(edit self) -> Cup {
-  spec is_free = (old @outcome) is not none or (old self).has_tested(old @walker)
+  spec is_free = (old @outcome) is not none or any cup in old @cups { cup.source == old @walker }
   claim succeeds == (is_free or (old @cups).size < cups_in_canteen)
   claim if succeeds { result.source == @walker and is_truthful(result, @site) }
   claim if succeeds and not is_free {
