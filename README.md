@@ -36,7 +36,8 @@ The ground under the rope counts as enclosed. The storm turns land blue if you e
 - The three counts are exact. The match is rounded down, and is 100% only when nothing is wrong or missed.
 
 **Your survey:**
-- Before the storm, you can't test more cells than you have cups, or have more flags standing than the bundle holds. No move gives a cup back, or changes a loop that's closed. Retrying starts a new survey, and it's only tested that you can't retry before the storm.
+- Before the storm, you can't test more cells than you have cups, or have more flags standing than the bundle holds. No move gives a cup back, or changes a loop that's closed.
+- You can't see the answer, retry or go on to the next hills until your loop is closed.
 - No flag stands on the gauge, or on the cell of the one before it.
 - A step, flag, cup or closing is refused just when the rules say so, and then it leaves your survey as it was.
 - A stream is wherever enough rain has gathered, and the gauge is on dry ground.

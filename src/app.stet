@@ -33,6 +33,14 @@ pub type App {
   }
   claim if @notice is some(:cup_ran(cup)) { is_truthful(cup, @survey.site) }
   claim if @storm is some(storm) { @survey.outcome is not none and storm.falls_on(@survey.site) }
+  // The answer is kept from her until her loop is closed.
+  claim not @shows_answer or @survey.outcome is not none
+  // Only starting afresh, which has to wait until then too, gives a cup back or undoes a score.
+  claim every method except [try_again, next_hills] {
+    (old @survey.cups).is_prefix_of(@survey.cups)
+      and identical(@survey.site, old @survey.site)
+      and (old @survey.outcome is none or @survey.outcome == old @survey.outcome)
+  }
 
 pub fn App.new(seed: u32, look: Look) -> App {
   site = Site.new(seed)
@@ -106,14 +114,24 @@ pub fn App.toggle_look(edit self) {
 }
 
 pub fn App.toggle_answer(edit self) {
+  proved require @survey.outcome is not none
+
   @notice = none
   @shows_answer = not @shows_answer
 }
 
-pub fn App.try_again(edit self) { self = App.new(@survey.site.seed, @look) }
+pub fn App.try_again(edit self) {
+  proved require @survey.outcome is not none
+
+  self = App.new(@survey.site.seed, @look)
+}
 
 // The hills go on in order, so a class that starts together stays together.
-pub fn App.next_hills(edit self) { self = App.new(@survey.site.seed +% 1, @look) }
+pub fn App.next_hills(edit self) {
+  proved require @survey.outcome is not none
+
+  self = App.new(@survey.site.seed +% 1, @look)
+}
 
 // The score, which is kept back while the storm is running.
 pub fn App.final_score(self) -> Score? {

@@ -99,8 +99,12 @@ fn handle_keys(edit app: App) {
 
   // These wait for the score, so that a stray key can't spoil a loop or throw it away.
   if app.survey.outcome is not none {
-    if ui.is_pressed(:char('a')) { app.toggle_answer() }
-    if ui.is_pressed(:char('r')) { app.try_again() }
-    if ui.is_pressed(:char('n')) { app.next_hills() }
+    if ui.is_pressed(:char('a')) {
+      app.toggle_answer()
+    } else if ui.is_pressed(:char('r')) {
+      app.try_again()
+    } else if ui.is_pressed(:char('n')) {
+      app.next_hills()
+    }
   }
 }
