@@ -51,6 +51,7 @@ pub fn App.is_refused(self) -> Bool { @notice is some(:refused(_)) }
 
 pub fn App.walk(edit self, direction: Direction) {
   claim if @is_refused() { identical(@survey, old @survey) }
+  claim @is_refused() or grid.neighbor(old @survey.walker, direction) == @survey.walker
 
   @notice = none
   @survey.walk(direction) catch refusal { @notice = :refused(refusal) }
@@ -58,6 +59,7 @@ pub fn App.walk(edit self, direction: Direction) {
 
 pub fn App.plant_flag(edit self) {
   claim if @is_refused() { identical(@survey, old @survey) }
+  claim @is_refused() or @survey.flags == old @survey.flags + [old @survey.walker]
 
   @notice = none
   @survey.plant_flag() catch refusal { @notice = :refused(refusal) }
@@ -65,6 +67,7 @@ pub fn App.plant_flag(edit self) {
 
 pub fn App.pull_flag(edit self) {
   claim if @is_refused() { identical(@survey, old @survey) }
+  claim @is_refused() or @survey.flags.size + 1 == (old @survey.flags).size
 
   @notice = :flag_pulled
   @survey.pull_flag() catch refusal { @notice = :refused(refusal) }
@@ -72,6 +75,10 @@ pub fn App.pull_flag(edit self) {
 
 pub fn App.pour(edit self) {
   claim if @is_refused() { identical(@survey, old @survey) }
+  claim @is_refused()
+    or (@pouring is some(pouring)
+      and pouring.cup.source == old @survey.walker
+      and pouring.step == 0)
 
   @notice = none
   cup = @survey.pour() catch refusal {
@@ -86,6 +93,9 @@ pub fn App.pour(edit self) {
 // key.
 pub fn App.finished_cups(self) -> List<Cup> {
   claim every cup in result { is_truthful(cup, @survey.site) }
+  claim if @survey.outcome is none {
+    every cup in @survey.cups { result.has(cup) == (cup.source != @pouring?.cup.source) }
+  }
 
   if @survey.outcome is none {
     return @survey.cups.filter(cup => cup.source != @pouring?.cup.source)
@@ -96,6 +106,7 @@ pub fn App.finished_cups(self) -> List<Cup> {
 
 pub fn App.close_loop(edit self) {
   claim if @is_refused() { identical(@survey, old @survey) }
+  claim @is_refused() or (@storm is not none and @survey.flags == old @survey.flags)
 
   @notice = none
   @survey.close_loop() catch refusal {
