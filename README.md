@@ -8,7 +8,7 @@ A field exercise for geography students, in the terminal. A catchment is all the
     tmp/main       # random hills
     tmp/main 42    # hills number 42, which are the same for everyone
 
-It needs a terminal of at least 80 by 24. When you quit, it prints the score of the loop that's on the screen, if you closed it.
+It needs a terminal of at least 80 by 24. When you quit, it prints your own loop's score, if you closed it and haven't retried or gone on since.
 
 | Key | What it does |
 |-|-|
