@@ -623,6 +623,26 @@ test "the rope that she sees is the rope that's scored" (seed: u32, others: Flag
     == grid.area_where(cell => site.drainage.route(cell).has(site.gauge))
 }
 
+fn Player.check_colors(self) {
+  screen = @characters()
+  for cell in grid.all_cells {
+    for half in halves(screen, cell) {
+      if half.text is "@" | "G" | "⚑" { continue }
+      var grounds: List<tui.Color> = [half.style.background]
+      if half.text == "▀" { grounds.push(half.style.color) }
+      for ground in grounds {
+        [red, green, blue] = channels(ground)
+        match @app.verdict(cell) {
+          some(:wrong) => expect red > green + 60 and red > blue + 60
+          some(:missed) => expect red > blue + 100 and green > blue + 100
+          some(:correct) => expect blue > red
+          some(:outside) | none => expect red <= green and red <= blue
+        }
+      }
+    }
+  }
+}
+
 type StormAge = Int where 0 <= it <= 50
 
 test "only a mistake is ever red or yellow in the storm" (seed: u32, others: Flags, age: StormAge) {
@@ -631,26 +651,13 @@ test "only a mistake is ever red or yellow in the storm" (seed: u32, others: Fla
   player.walk_loop([cell_at(0, 0), cell_at(0, 20)] + others)
   player.press("\r")
   for _ in 0..age { player.app.tick() }
-  if each(true, false) { player.app.skip_storm() }
-  player.render()
-  if each(true, false) { player.round_colors() }
 
-  screen = player.characters()
-  for cell in grid.all_cells {
-    for half in halves(screen, cell) {
-      if half.text is "@" | "G" | "⚑" { continue }
-      var grounds: List<tui.Color> = [half.style.background]
-      if half.text == "▀" { grounds.push(half.style.color) }
-      for ground in grounds {
-        [red, green, blue] = channels(ground)
-        match player.app.verdict(cell) {
-          some(:wrong) => expect red > green + 60 and red > blue + 60
-          some(:missed) => expect red > blue + 100 and green > blue + 100
-          some(:correct) => expect blue > red
-          some(:outside) | none => expect red <= green and red <= blue
-        }
-      }
-    }
+  // She looks partway through the storm, and again once it has passed.
+  for keys in ["", "\x1b"] {
+    player.press(keys)
+    player.check_colors()
+    player.round_colors()
+    player.check_colors()
   }
 }
 
