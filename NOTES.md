@@ -1,9 +1,6 @@
 # Notes
 
 ## Open questions about the spec
-- **Is the loop her footsteps, or her flags?** We chose the flags. A rope runs straight from the gauge to each flag in turn and back, so she can wander off to pour a cup without spoiling her loop.
-- **Does the ground under the rope count?** It counts as enclosed, since the gauge is both on the rope and in its own catchment. A ridge cell drains to one side only, so a perfect rope lies on the outermost cells that drain to the gauge.
-- **Should rain on the map's edge run inland where the ground slopes that way?** Today it leaves the map, and the briefing and a cup poured there say so. About a third of all hills have an edge cell whose steepest way leads into the catchment, and roping it in counts as wrong. Letting that rain run inland, or turning such hills down, would change the numbered hills.
 - **Should the printed score say that it's from a retry?** Today it doesn't, so she can look at the answer, retry, copy it and hand in 100%. Marking retries would stop that only until she restarts the program, since nothing is saved.
 - **Should the briefing give the order that breaks a tie?** Today only README.md does, so between two equally steep ways she needs a cup. The briefing would be exact with it, but longer.
 - **Should `v` work on a terminal with too few colors?** Today it does, and the shaded map is then coarse, or blank under NO_COLOR, until she presses `v` again. It could be refused there instead.
