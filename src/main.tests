@@ -2,6 +2,7 @@
 import sockets { FakeSignals }
 import system { FakeEnv, FakeLog, FakeStdin, FakeStdout }
 import unix { FakeTerminal }
+import extra/tui
 
 with Env = FakeEnv.new(),
   Log = FakeLog.new(),
@@ -45,6 +46,43 @@ test "the score is left on the terminal" {
   expect main() == 0
   expect Stdout.out.contains(
     "Hills 1: 2 correctly enclosed, 1 wrongly enclosed, 210 missed. Match: 0%\n"
+  )
+}
+
+// What the terminal showed just before the program gave it back.
+fn last_screen() -> tui.Frame {
+  var pane = tui.Pane.new(80, 24, 0)
+  _ = pane.push(Stdout.out.cut_bytes("\x1b[?1049l").0)
+  pane.frame(0)
+}
+
+// Types each of these in turn, with time for a storm to pass after each.
+fn type_slowly(turns: [Str]) {
+  for i, keys in turns { Stdin.after(1s + 20s * i, keys) }
+}
+
+// These close loops with flags at (18,5) and (22,5), and at (10,10) and (15,10).
+const loop_on_hills_1 = "11jfllllf77k\r"
+const loop_on_hills_2 = "999lllllflllllf111hhhhhhhhhh\r"
+
+test "a retry's score says so, under the map and as printed" {
+  run_as_written()
+  Env.arguments = ["1"]
+  (retry, mark) =
+    each(("", ""), ("r{loop_on_hills_1}", " (retry)"), ("ar{loop_on_hills_1}", " (retry)"))
+  type_slowly(["\r{loop_on_hills_1}", retry, "q"])
+  score = "11 correctly enclosed, 1 wrongly enclosed, 201 missed. Match: 5%{mark}"
+  expect main() == 0 and Stdout.out.ends_with("Hills 1: {score}\n")
+  expect last_screen().text().lines()[21].trim_end() == score
+}
+
+test "the hills after a retry are a first try" {
+  run_as_written()
+  Env.arguments = ["1"]
+  type_slowly(["\r{loop_on_hills_1}", "r{loop_on_hills_1}", "n{loop_on_hills_2}", "q"])
+  expect main() == 0 and not last_screen().text().contains("(retry)")
+  expect Stdout.out.ends_with(
+    "Hills 2: 21 correctly enclosed, 0 wrongly enclosed, 152 missed. Match: 12%\n"
   )
 }
 
