@@ -86,6 +86,51 @@ test "the hills after a retry are a first try" {
   )
 }
 
+// What she may do once she has a score: nothing, see the answer, pour a cup, or be refused.
+table Aside | keys: Str {
+  nothing   | ""
+  answer    | "a"
+  cup       | "c"
+  refusal   | "f"
+}
+
+type Round { aside: Aside, goes_on: Bool }
+type Rounds = List<Round> where it.size <= 4
+
+test "a score is marked wherever it shows, just if she has seen those hills' storm before" (
+  first: u32,
+  rounds: Rounds,
+  last: Aside?,
+  is_interrupted: Bool,
+) {
+  set_time_limit(120s)
+  run_as_written()
+  Env.arguments = ["{first}"]
+
+  // This loop can be closed on any hills. With no last aside, she leaves during the storm.
+  any_loop = "jflf7\r"
+  var turns: List<Text> = ["\r{any_loop}"], hills = first, seen = Set<u32>()
+  for round in rounds {
+    turns.append(["\x1b", "{round.aside.keys}{if round.goes_on { "n" } else { "r" }}{any_loop}"])
+    seen.add(hills)
+    if round.goes_on { hills +%= 1 }
+  }
+
+  if last is some(aside) { turns.append(["\x1b", aside.keys]) }
+  turns.push(if is_interrupted { "\x03" } else { "q" })
+  for i, keys in turns { Stdin.after(1s + 100ms * i, keys) }
+  _ = main()
+
+  ending = if seen.has(hills) { "% (retry)" } else { "%" }
+  expect Stdout.out.ends_with("{ending}\n") and Stdout.out.contains("Hills {hills}: ")
+
+  // A message can replace the score under the map, and the sidebar's is then the only one.
+  lines = last_screen().text().lines().map(line => line.trim_end())
+  expect lines[..21].any(line => line.contains("Match")) == (last is not none)
+  expect lines[..21].any(line => line.contains("(retry)")) == (last is not none and seen.has(hills))
+  if last is some(:nothing) { expect lines[21].ends_with(ending) }
+}
+
 test "no score is printed for a loop that's open, or that she has left behind" {
   run_as_written()
   Env.arguments = ["1"]
