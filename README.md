@@ -10,6 +10,8 @@ A field exercise for geography students, in the terminal. A catchment is all the
 
 It needs a terminal of at least 80 by 24. When you quit, it prints your own loop's score, if you closed it and haven't retried or gone on since.
 
+After `r`, your score ends in `(retry)`, on the screen and as printed, until `n` brings the next hills. Nothing is saved, so starting the program again forgets a retry.
+
 | Key | What it does |
 |-|-|
 | arrows, `h` `j` `k` `l` | Walk. The number pad also goes diagonally. |
@@ -38,6 +40,7 @@ The ground under the rope counts as enclosed. The storm turns land blue if you e
 **Your survey:**
 - Before the storm, you can't test more cells than you have cups, or have more flags standing than the bundle holds. No move gives a cup back, or changes a loop that's closed.
 - You can't see the answer, retry or go on to the next hills until your loop is closed.
+- Once you start again on hills where you've had a score, it counts as a retry for as long as you stay on them. No other try does.
 - No flag stands on the gauge, or on the cell of the one before it.
 - A step, flag, cup or closing is refused just when the rules say so, and then it leaves your survey as it was.
 - A stream is wherever enough rain has gathered, and the gauge is on dry ground.

@@ -19,6 +19,8 @@ pub type Look = shaded | digits
 pub type App {
   pub readonly look: Look,
   pub readonly survey: Survey,
+  // Whether an earlier storm has shown her these hills' catchment.
+  pub readonly is_retry: Bool = false,
   pub readonly relief: Frozen<Relief>,
   pub readonly notice: Notice? = none,
   pub readonly pouring: Pouring? = none,
@@ -41,8 +43,16 @@ pub type App {
       and identical(@survey.site, old @survey.site)
       and (old @survey.outcome is none or @survey.outcome == old @survey.outcome)
   }
+  // While she stays on the same hills, whatever follows a score is a retry, and nothing else is.
+  claim every method {
+    @is_retry
+      == (@survey.site.seed == old @survey.site.seed
+        and (old @is_retry or (old @survey.outcome is not none and @survey.outcome is none)))
+  }
 
 pub fn App.new(seed: u32, look: Look) -> App {
+  claim result.survey.site.seed == seed and not result.is_retry
+
   site = Site.new(seed)
   App { look, relief: Frozen.of(Relief.new(site)), survey: Survey.new(site) }
 }
@@ -133,13 +143,15 @@ pub fn App.toggle_answer(edit self) {
 
 pub fn App.try_again(edit self) {
   proved require @survey.outcome is not none
+  claim @is_retry
 
-  self = App.new(@survey.site.seed, @look)
+  self = App { ..App.new(@survey.site.seed, @look), is_retry: true }
 }
 
 // The hills go on in order, so a class that starts together stays together.
 pub fn App.next_hills(edit self) {
   proved require @survey.outcome is not none
+  claim not @is_retry
 
   self = App.new(@survey.site.seed +% 1, @look)
 }

@@ -49,7 +49,7 @@ fn main() -> u8 {
 
   // The screen is gone by now, so this leaves her something to hand in.
   if app.survey.outcome is some(outcome) {
-    Console.print("Hills {app.survey.site.seed}: {messages.summary(outcome.score)}")
+    Console.print("Hills {app.survey.site.seed}: {messages.summary(outcome.score, app.is_retry)}")
   }
 
   match ending {

@@ -13,7 +13,7 @@ pub fn current(app: App) -> Text {
     none if app.storm is some(storm) =>
       "A drop falls on every cell. Drops counted at the gauge: {storm.drops_gauged()}"
     none if app.shows_answer => "This loop of {app.survey.site.answer.size} flags would have scored 100%. The colors are still for your own."
-    none if app.final_score() is some(score) => "{summary(score)}\n{lesson(score)}"
+    none if app.final_score() is some(score) => "{summary(score, app.is_retry)}\n{lesson(score)}"
     none => advice(app.survey)
   }
 }
@@ -28,8 +28,9 @@ fn advice(survey: Survey) -> Str {
   }
 }
 
-pub fn summary(score: Score) -> Text {
-  "{score.correct} correctly enclosed, {score.wrong} wrongly enclosed, {score.missed} missed. Match: {score.percent()}%"
+pub fn summary(score: Score, is_retry: Bool) -> Text {
+  mark = if is_retry { " (retry)" } else { "" }
+  "{score.correct} correctly enclosed, {score.wrong} wrongly enclosed, {score.missed} missed. Match: {score.percent()}%{mark}"
 }
 
 fn lesson(score: Score) -> Str {

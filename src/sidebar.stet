@@ -23,7 +23,7 @@ pub fn show(app: App) {
     (edit frame) => draw_heights(edit frame, app.survey.site.drainage, app.survey.walker),
   )
   ui.label("")
-  if app.final_score() is some(score) { score_card(app.look, score) }
+  if app.final_score() is some(score) { score_card(app.look, score, app.is_retry) }
   ui.spacer()
   legend(app.look, :walker, "you")
   legend(app.look, :gauge, "gauge")
@@ -37,11 +37,12 @@ pub fn show(app: App) {
   if app.look is :shaded { height_scale() } else { ui.label("0 low  9 high") }
 }
 
-fn score_card(look: Look, score: Score) {
+fn score_card(look: Look, score: Score, is_retry: Bool) {
   ui.label("Match {score.percent()}%", style: heading)
   score_line(look, :correct, score.correct)
   score_line(look, :wrong, score.wrong)
   score_line(look, :missed, score.missed)
+  if is_retry { ui.label("(retry)", style: heading) }
 }
 
 fn score_line(look: Look, verdict: Verdict, count: Int) {

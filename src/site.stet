@@ -56,6 +56,8 @@ pub spec fn is_plantable(gauge: Cell, flags: [Cell]) -> Bool {
 
 // Makes hills until some have a good place for a gauge. Most do.
 pub fn Site.new(seed: u32) -> Site {
+  claim result.seed == seed
+
   var rng = random.new(seed)
   loop {
     if place_gauge(seed, Drainage.new(hills.generate(edit rng))) is some(site) { return site }

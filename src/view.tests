@@ -722,6 +722,26 @@ test "after the storm, r and n start afresh" {
   expect player.frame.text() == Player.new(next).frame.text()
 }
 
+test "a retry's widest score fits, under the map and in the sidebar" {
+  var player = Player.after_storm(1)
+  player.press("r")
+  is_perfect = each(true, false)
+  player.walk_loop(
+    if is_perfect {
+      player.app.survey.site.answer
+    } else {
+      [cell_at(30, 0), cell_at(30, 12), cell_at(0, 12), cell_at(0, 0)]
+    }
+  )
+
+  player.press("\r")
+  player.press("\x1b")
+  lines = player.frame.text().lines().map(line => line.trim_end())
+  expect lines[21].ends_with("% (retry)") and lines[13].ends_with(" (retry)")
+  expect player.sees(if is_perfect { "Well walked!" } else { "where its rain went." })
+  expect not player.sees("…")
+}
+
 test "before the storm, nothing gives the answer away or throws her loop away" {
   var player = Player.new()
   player.press("jfj")
