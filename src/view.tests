@@ -689,6 +689,30 @@ fn Player.message(self) -> Text {
   @frame.text().lines()[21..23].map(line => line.trim()).join(" ")
 }
 
+test "a cup says which way it went if its steepest ways down were tied" {
+  yes = "Yes: that water ran past the gauge, so the spot is in the catchment."
+  no = "No: that water left the map without passing the gauge, so the spot is outside."
+  (seed, source, words) = each(
+    (u32(13), cell_at(4, 9), "{yes} The steepest ways down were tied, and it went east."),
+    (u32(2), cell_at(3, 14), "{no} The steepest ways down were tied, and it went west."),
+    (u32(1), cell_at(19, 2), yes),
+  )
+  var player = if each(true, false) { Player.after_storm(seed) } else { Player.new(seed) }
+  player.go_to(source)
+  player.press("c")
+  player.wait_for_water()
+  expect player.message().trim() == words
+}
+
+test "a cup tells of its tie though she has walked on" {
+  var player = if each(true, false) { Player.after_storm(2) } else { Player.new(2) }
+  player.go_to(cell_at(3, 14))
+  player.press("cjj")
+  player.wait_for_water()
+  expect player.message()
+    == "The cup that you poured back at the N left the map without passing the gauge. The steepest ways down were tied, and it went west."
+}
+
 type Stroll = List<Direction> where it.size <= 4
 
 test "a cup's answer points to where it was poured" (seed: u32, source: Cell, stroll: Stroll) {
@@ -775,6 +799,46 @@ test "the briefing fits, holds her still, and closes without closing her loop" {
     and not player.sees("…")
   player.press(each("\r", " ", "?", "\x1b"))
   expect player.frame.text() == before
+}
+
+// The words in the briefing's box, as one line.
+fn Player.briefing(self) -> Text {
+  @frame.text()
+    .lines()
+    .filter_map(line => line.split_text("│").get(1))
+    .join(" ")
+    .words()
+    .list()
+    .join(" ")
+}
+
+test "the briefing gives the rules for diagonals and ties, and all the rest, in 80 by 24" {
+  var player = Player.new()
+  player.press("?")
+  for words in [
+    "A catchment is all the land whose rain drains to one point.",
+    "The ground under the rope counts as inside.",
+    "Water takes the steepest way down.",
+    "crosses a flat toward the nearest way off, and fills a hollow until it spills over the lowest rim.",
+    "Rain on the map's edge always runs off it, whatever the slope.",
+    "A diagonal step is about 1.4 times as long",
+    "the same drop is less steep that way",
+    "nearest a way off its flat or pond",
+    "the first of N, E, S, W, NE, SE, SW, NW.",
+    "arrows walk, as do h j k l; 7 9 1 3 go diagonally",
+    "f or Space plant one of your 30 flags",
+    "u or Backspace pull up your latest flag",
+    "c pour one of your 10 test cups where you stand",
+    "Enter back at the gauge, close the loop and call the storm",
+    "v switch between shaded hills and height digits",
+    "? read this again",
+    "Press Enter to go on.",
+  ] {
+    expect player.briefing().contains(words)
+  }
+
+  // The box is whole, and leaves the row of keys below it in view.
+  expect player.sees("╭") and player.sees("╯") and not player.sees("…") and player.sees("q quit")
 }
 
 test "q quits from the briefing" {
