@@ -841,6 +841,33 @@ test "the briefing gives the rules for diagonals and ties, and all the rest, in 
   expect player.sees("╭") and player.sees("╯") and not player.sees("…") and player.sees("q quit")
 }
 
+// She only knows the rules that she finds in the briefing. They have to leave her one way to pick.
+test "a learner who follows the briefing can tell where any cell drains" (seed: u32) {
+  var player = Player.new(seed)
+  player.press("?")
+  rules = player.briefing()
+  diagonal = if rules.contains("√2") { 2.0.sqrt() } else { 1.0 }
+  knows_of_flats = rules.contains("nearest a way off its flat or pond")
+  order = (rules.cut_text("the first of ").1 else "").cut('.').0.split_text(", ").list()
+
+  land = player.app.survey.site.drainage
+  for cell in grid.all_cells {
+    if grid.is_on_edge(cell) { continue }
+    ranked = Direction.all
+      .map(way => {
+        next = grid.neighbor(cell, way) else panic("an inland cell has all eight neighbors")
+        length = if way.dx != 0 and way.dy != 0 { diagonal } else { 1.0 }
+        rise = F64(land.level(next) - land.level(cell)) / length
+        on_flat = land.route(next).count(other => land.level(other) == land.level(next))
+        letters = ["N", "", "S"][way.dy + 1] + ["W", "", "E"][way.dx + 1]
+        ((rise, if knows_of_flats { on_flat } else { 0 }, order.find(letters) else 0), next)
+      })
+      .sorted_by(choice => choice.0)
+
+    expect land.downstream(cell) == ranked[0].1 and ranked[0].0 != ranked[1].0
+  }
+}
+
 test "q quits from the briefing" {
   var player = Player.new()
   player.press("?q")
