@@ -1,7 +1,6 @@
 # Notes
 
 ## Open questions about the spec
-- **Should the briefing give the order that breaks a tie?** Today only README.md does, so between two equally steep ways she needs a cup. The briefing would be exact with it, but longer.
 - **Should `v` work on a terminal with too few colors?** Today it does, and the shaded map is then coarse, or blank under NO_COLOR, until she presses `v` again. It could be refused there instead.
 
 ## Rules that must always hold
@@ -13,6 +12,7 @@
 6. I never get more cups or flags than I was given, and a key that's refused costs me nothing.
 7. Every map can be solved perfectly with the flags in my bundle.
 8. Within one run, a retry's score never passes for a first try's.
+9. Whatever I'm told about a cup is true of the route that its water took.
 
 ## Other rules
 - Water runs to the steepest of a cell's eight neighbors, where a diagonal is √2 times as far. Equal slopes go to the neighbor that's nearer a way off its flat, and then in the order N, E, S, W, NE, SE, SW, NW.
@@ -25,6 +25,7 @@
 - A rope may cross itself. All the land that it fences in is enclosed.
 - Pouring again on a tested cell replays that cup, and costs nothing.
 - She can walk on while a cup runs. Its answer then speaks of the `Y` or `N` that she left behind, and not of where she stands.
+- A cup's answer has at most one remark, the first of these that's true: it was poured on the map's edge; its own cell's steepest ways down were tied, with the way that it took; it crossed a pond before the gauge; it crossed a flat before the gauge. A cell with no lower neighbor has no tie, and a pond counts at its water level.
 - The match is correct ÷ (correct + wrong + missed), rounded down.
 - The sidebar's score has `(retry)` under it on a retry, since a message can replace the score under the map.
 - While the storm runs, only Esc and `q` work. In a window that's too small, only `q` does, and the water waits.

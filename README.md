@@ -17,7 +17,7 @@ After `r`, your score ends in `(retry)`, on the screen and as printed, until `n`
 | arrows, `h` `j` `k` `l` | Walk. The number pad also goes diagonally. |
 | `f`, Space | Plant a flag. The rope runs straight from the one before. |
 | `u`, Backspace | Pull up your latest flag. |
-| `c` | Pour a test cup where you stand. It leaves a `Y` if it ran past the gauge, and an `N` if not. |
+| `c` | Pour a test cup where you stand. It leaves a `Y` if it ran past the gauge, and an `N` if not. If the steepest ways down were tied there, it says which it took. |
 | Enter | Back at the gauge, close your loop and call the storm. Esc skips to the score. |
 | `a`, `r`, `n` | After the storm: show a perfect loop, retry these hills, or go on to the next. |
 | `v` | Switch between shaded hills and height digits. |
@@ -29,6 +29,7 @@ The ground under the rope counts as enclosed. The storm turns land blue if you e
 **The water,** on any land:
 - From any cell it runs from neighbor to neighbor to the map's edge. It never comes back to a cell, and its level never rises.
 - On the map's edge it leaves the map, even if the ground slopes inland. Anywhere else it takes the steepest way down. Of equal ways it takes the one that's nearer a way off its flat, and then the first in the order N, E, S, W, NE, SE, SW, NW.
+- A tie is found at a cell just when another way down is as steep as the one that the water takes, and the direction that's given for it is the water's own.
 - A hollow fills just to its lowest rim. Every way out crosses ground that's at least as high as the water, and the water's own way crosses none that's higher.
 - Every cup, and each drop of the storm, is given those same routes. So a cell's verdict never contradicts a cup, whether you pour it before the storm or after.
 

@@ -12,6 +12,9 @@ pub fn show() {
   ui.text(
     "Water takes the steepest way down. It crosses a flat toward the nearest way off, and fills a hollow until it spills over the lowest rim. Rain on the map's edge always runs off it, whatever the slope."
   )
+  ui.text(
+    "A diagonal step is about 1.4 times as long (√2), so the same drop is less steep that way. In a tie, water goes to the spot that's nearest a way off its flat or pond (a slope is already off), and if that's a tie too, to the first of N, E, S, W, NE, SE, SW, NW."
+  )
   ui.label("")
   key("arrows", "walk, as do h j k l; 7 9 1 3 go diagonally")
   key("f or Space", "plant one of your {flags_in_bundle} flags")

@@ -148,6 +148,43 @@ pub fn Drainage.downstream(self, cell: Cell) -> Cell? {
   best
 }
 
+// The way that this cell's water goes, if another way down is just as steep.
+pub fn Drainage.tied_way(self, cell: Cell) -> Direction? {
+  claim if result is some(way) { neighbor(cell, way) == @downstream(cell) }
+  claim (result is not none)
+    == (@downstream(cell) is some(taken) and any other: Cell {
+      steps_between(cell, other) == 1
+        and other != taken
+        and @level(other) < @level(cell)
+        and @squared_fall(cell, other) * squared_distance(cell, taken)
+          == @squared_fall(cell, taken) * squared_distance(cell, other)
+    })
+
+  next = try @downstream(cell)
+  prove every other: Cell {
+    if steps_between(cell, other) == 1 and @level(other) < @level(cell) {
+      (@steepness(cell, other).0 == @steepness(cell, next).0)
+        == (@squared_fall(cell, other) * squared_distance(cell, next)
+          == @squared_fall(cell, next) * squared_distance(cell, other))
+    }
+  } by {
+    steepness_finds_ties(self, cell, other, next)
+  }
+
+  is_tied = Direction.all.any(way => {
+    neighbor(cell, way) is some(other)
+      and other != next
+      and @level(other) < @level(cell)
+      and @steepness(cell, other).0 == @steepness(cell, next).0
+  })
+
+  if is_tied {
+    Direction.all.first_where(way => neighbor(cell, way) == next)
+  } else {
+    none
+  }
+}
+
 // Whether water on `from` would sooner run to one neighbor than to another. This is the rule as
 // NOTES.md gives it.
 spec fn Drainage.prefers(self, from: Cell, one: Cell, other: Cell) -> Bool {

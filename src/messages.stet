@@ -56,6 +56,8 @@ fn describe_cup(cup: Cup, survey: Survey) -> Text {
   before_gauge = cup.route[..cup.route.find(site.gauge) else cup.route.size - 1]
   if grid.is_on_edge(cup.source) {
     "{verdict} Rain on the map's edge always runs off it, whatever the slope."
+  } else if drainage.tied_way(cup.source) is some(way) {
+    "{verdict} The steepest ways down were tied, and it went {way.name}."
   } else if before_gauge.any(cell => drainage.is_pond(cell)) {
     "{verdict} On the way it filled a hollow, and spilled over the lowest rim."
   } else if before_gauge.any(cell => drainage.is_flat(cell)) {

@@ -90,6 +90,18 @@ proof fn steepness_follows_rule(drainage: Drainage, cell: Cell, one: Cell, other
   }
 }
 
+// Two ways down are equally steep just when `steepness` gives them the same slope.
+proof fn steepness_finds_ties(drainage: Drainage, cell: Cell, one: Cell, other: Cell) {
+  require steps_between(cell, one) == 1, steps_between(cell, other) == 1
+  require drainage.level(one) <= drainage.level(cell), drainage.level(other) <= drainage.level(cell)
+  claim (drainage.steepness(cell, one).0 == drainage.steepness(cell, other).0)
+    == (drainage.squared_fall(cell, one) * squared_distance(cell, other)
+      == drainage.squared_fall(cell, other) * squared_distance(cell, one))
+
+  prove squared_distance(cell, one) is 1 | 2
+  prove squared_distance(cell, other) is 1 | 2
+}
+
 // One turn of the search in `downstream`, where `best` is `cell` until a way down has been found.
 proof fn takes_the_preferred(drainage: Drainage, cell: Cell, best: Cell, next: Cell) {
   require steps_between(cell, next) == 1
