@@ -167,3 +167,29 @@ test "the map is shaded only if the terminal has the colors for it" {
   Stdin.after(1s, "q")
   expect main() == 0 and Stdout.out.contains("▀") == is_shaded
 }
+
+const no_shading = "This terminal has too few colors for shaded hills."
+
+test "on a terminal with few colors, v is refused and the digits stay" {
+  run_as_written()
+  Env.arguments = ["1"]
+  (term, no_color) = each(("xterm-256color", true), ("linux", false), ("xterm", false))
+  Env.vars["TERM"] = term
+  if no_color { Env.vars["NO_COLOR"] = "1" }
+  (loop_keys, restart) = each(("", ""), (loop_on_hills_1, "r"), (loop_on_hills_1, "n"))
+  type_slowly(["\r{loop_keys}", "{restart}v", "q"])
+  expect main() == 0 and not Stdout.out.contains("▀")
+  lines = last_screen().text().lines()
+  expect lines[21].trim_end() == no_shading and lines[20].contains("0 low  9 high")
+}
+
+test "with 256 colors, v gives digits, and v again gives shaded hills" {
+  run_as_written()
+  Env.vars["TERM"] = "xterm-256color"
+  keys = each("v", "vv")
+  type_slowly(["\r{keys}", "q"])
+  expect main() == 0 and not Stdout.out.contains("too few colors")
+  screen = last_screen().text()
+  expect screen.contains("▀") == (keys == "vv")
+    and screen.contains("0 low  9 high") == (keys == "v")
+}
