@@ -193,3 +193,38 @@ test "with 256 colors, v gives digits, and v again gives shaded hills" {
   expect screen.contains("▀") == (keys == "vv")
     and screen.contains("0 low  9 high") == (keys == "v")
 }
+
+// Keys that change the view or the hills. Esc skips the storm that a loop brings.
+table Action | keys: Str {
+  switch     | "v"
+  loop_round | "jflf7\r\x1b"
+  retry      | "r"
+  next_hills | "n"
+  help       | "??"
+}
+
+type Actions = List<Action> where it.size <= 6
+
+test "whatever she presses, hills are never shaded without the colors for it" (actions: Actions) {
+  set_time_limit(120s)
+  run_as_written()
+  Env.arguments = ["1"]
+  (term, extra, has_colors) = each(
+    ("xterm-256color", "", true),
+    ("xterm", "COLORTERM", true),
+    ("xterm-256color", "NO_COLOR", false),
+    ("xterm", "", false),
+    ("linux", "", false),
+  )
+  Env.vars["TERM"] = term
+  if extra != "" { Env.vars[extra] = "truecolor" }
+  turns = ["\r"] + actions.map(action => action.keys) + ["v", "q"]
+  for i, keys in turns { Stdin.after(1s + 100ms * i, keys) }
+  expect main() == 0 and Stdout.out.contains("▀") == has_colors
+
+  // Her last key was one more v.
+  screen = last_screen().text()
+  expect screen.contains(no_shading) == not has_colors
+  expect screen.contains("▀")
+    == (has_colors and actions.count(action => action is :switch) % 2 == 1)
+}
