@@ -1,7 +1,7 @@
 # Notes
 
 ## Open questions about the spec
-- **Should `v` work on a terminal with too few colors?** Today it does, and the shaded map is then coarse, or blank under NO_COLOR, until she presses `v` again. It could be refused there instead.
+None.
 
 ## Rules that must always hold
 1. Wherever I pour, the water takes one definite route, cell by neighboring cell, to the map's edge. It never stalls or circles, even on a flat or in a hollow.
@@ -29,5 +29,4 @@
 - The match is correct ÷ (correct + wrong + missed), rounded down.
 - The sidebar's score has `(retry)` under it on a retry, since a message can replace the score under the map.
 - While the storm runs, only Esc and `q` work. In a window that's too small, only `q` does, and the water waits.
-- The map starts as digits if the terminal has fewer than 256 colors, or NO_COLOR is set.
 - Nothing is saved.

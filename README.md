@@ -20,7 +20,7 @@ After `r`, your score ends in `(retry)`, on the screen and as printed, until `n`
 | `c` | Pour a test cup where you stand. It leaves a `Y` if it ran past the gauge, and an `N` if not. If the steepest ways down were tied there, it says which it took. |
 | Enter | Back at the gauge, close your loop and call the storm. Esc skips to the score. |
 | `a`, `r`, `n` | After the storm: show a perfect loop, retry these hills, or go on to the next. |
-| `v` | Switch between shaded hills and height digits. |
+| `v` | Switch between shaded hills and height digits. With fewer than 256 colors, or under NO_COLOR, the map is always digits, and `v` is refused. |
 | `?`, `q` | Help, quit. |
 
 The ground under the rope counts as enclosed. The storm turns land blue if you enclosed it correctly, red with an `x` if you enclosed it wrongly, and yellow with a `+` if you missed it, and it counts each kind. The rest goes gray. After that, cups are free, so you can find out why.
@@ -45,6 +45,8 @@ The ground under the rope counts as enclosed. The storm turns land blue if you e
 - No flag stands on the gauge, or on the cell of the one before it.
 - A step, flag, cup or closing is refused just when the rules say so, and then it leaves your survey as it was.
 - A stream is wherever enough rain has gathered, and the gauge is on dry ground.
+
+**The view** is never set to shaded hills on a terminal that reports fewer than 256 colors. A switch of view is refused just on those.
 
 The proofs stop short of the screen: they cover the routes, verdicts and score that it's given, and not what it draws or which move a key makes. They take the grid's definitions of an edge and a neighbor as given, and don't rule out a crash in the rest of the program.
 

@@ -1,4 +1,5 @@
 // The state of the interface, and what the learner can do to it.
+import colors { ColorSupport }
 import ./grid { Cell, Direction }
 import ./relief { Relief }
 import ./rope
@@ -8,7 +9,7 @@ import ./storm { Storm }
 import ./survey { Cup, Refusal, Survey, is_truthful }
 
 // What the learner is told about her last action.
-pub type Notice = refused(Refusal) | flag_pulled | cup_ran(Cup)
+pub type Notice = refused(Refusal) | too_few_colors | flag_pulled | cup_ran(Cup)
 
 // A cup whose water is still running, and how far along its route it has come.
 pub data Pouring { cup: Cup, step: Size = 0 }
@@ -16,7 +17,13 @@ pub data Pouring { cup: Cup, step: Size = 0 }
 // How the land is drawn. Digits work on any terminal, and for any eyes.
 pub type Look = shaded | digits
 
+table can_shade(palette: ColorSupport) -> Bool {
+  :ansi256 or :true_color        => true
+  :plain or :no_color or :ansi16 => false
+}
+
 pub type App {
+  pub readonly palette: ColorSupport,
   pub readonly look: Look,
   pub readonly survey: Survey,
   // Whether an earlier storm has shown her these hills' catchment.
@@ -35,6 +42,9 @@ pub type App {
   }
   claim if @notice is some(:cup_ran(cup)) { is_truthful(cup, @survey.site) }
   claim if @storm is some(storm) { @survey.outcome is not none and storm.falls_on(@survey.site) }
+  // The hills are only shaded on a terminal that can show them.
+  claim @look is :digits or @palette is :ansi256 | :true_color
+  claim every method { @palette == old @palette }
   // The answer is kept from her until her loop is closed.
   claim not @shows_answer or @survey.outcome is not none
   // Only starting afresh, which has to wait until then too, gives a cup back or undoes a score.
@@ -50,14 +60,16 @@ pub type App {
         and (old @is_retry or (old @survey.outcome is not none and @survey.outcome is none)))
   }
 
-pub fn App.new(seed: u32, look: Look) -> App {
+pub fn App.new(seed: u32, palette: ColorSupport) -> App {
   claim result.survey.site.seed == seed and not result.is_retry
+  claim result.palette == palette
 
   site = Site.new(seed)
-  App { look, relief: Frozen.of(Relief.new(site)), survey: Survey.new(site) }
+  look: Look = if can_shade(palette) { :shaded } else { :digits }
+  App { palette, look, relief: Frozen.of(Relief.new(site)), survey: Survey.new(site) }
 }
 
-pub fn App.is_refused(self) -> Bool { @notice is some(:refused(_)) }
+pub fn App.is_refused(self) -> Bool { @notice is some(:refused(_) | :too_few_colors) }
 
 pub fn App.walk(edit self, direction: Direction) {
   claim if @is_refused() { identical(@survey, old @survey) }
@@ -131,7 +143,15 @@ pub fn App.close_loop(edit self) {
 pub fn App.skip_storm(edit self) { @storm = none }
 
 pub fn App.toggle_look(edit self) {
-  @look = if @look is :shaded { :digits } else { :shaded }
+  claim (@look != old @look) == (@palette is :ansi256 | :true_color)
+  claim @look != old @look or @notice is some(:too_few_colors)
+  claim identical(@survey, old @survey)
+
+  if can_shade(@palette) {
+    @look = if @look is :shaded { :digits } else { :shaded }
+  } else {
+    @notice = :too_few_colors
+  }
 }
 
 pub fn App.toggle_answer(edit self) {
@@ -145,7 +165,7 @@ pub fn App.try_again(edit self) {
   proved require @survey.outcome is not none
   claim @is_retry
 
-  self = App { ..App.new(@survey.site.seed, @look), is_retry: true }
+  self = App { ..App.new(@survey.site.seed, @palette), look: @look, is_retry: true }
 }
 
 // The hills go on in order, so a class that starts together stays together.
@@ -153,7 +173,7 @@ pub fn App.next_hills(edit self) {
   proved require @survey.outcome is not none
   claim not @is_retry
 
-  self = App.new(@survey.site.seed +% 1, @look)
+  self = App { ..App.new(@survey.site.seed +% 1, @palette), look: @look }
 }
 
 // The score, which is kept back while the storm is running.

@@ -6,7 +6,7 @@ import io
 import screen_io { ScreenIo }
 import terminal
 import extra/term_ui as ui
-import ./app { App, Look }
+import ./app { App }
 import ./messages
 import ./view
 
@@ -40,8 +40,7 @@ fn run_on_screen(edit app: App) -> ui.Ending {
 
 fn main() -> u8 {
   options = cli.read<Options>("watershed") catch e { return cli.report(e) }
-  look: Look = if terminal.palette(:output) is :ansi256 | :true_color { :shaded } else { :digits }
-  var app = App.new(options.hills else u32(Random.below(random_hills)), look)
+  var app = App.new(options.hills else u32(Random.below(random_hills)), terminal.palette(:output))
   app.shows_briefing = true
   ending = run_on_screen(edit app) catch e {
     return io.report(1, "watershed: can't use the terminal: {e}")

@@ -7,6 +7,7 @@ import ./survey { Cup, Refusal, Survey }
 pub fn current(app: App) -> Text {
   match app.notice {
     some(:refused(refusal)) => explain(refusal)
+    some(:too_few_colors) => "This terminal has too few colors for shaded hills."
     some(:flag_pulled) => "Your latest flag is back in the bundle."
     some(:cup_ran(cup)) => describe_cup(cup, app.survey)
     none if app.pouring is not none => "Watch where the water runs."

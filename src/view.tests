@@ -6,7 +6,7 @@ import ./rope
 type Player { app: App, session: ui.Session, frame: tui.Frame = tui.Frame.new((0, 0)) }
 
 fn Player.new(seed: u32 = 1, size: (Int, Int) = (80, 24)) -> Player {
-  var player = Player { app: App.new(seed, :shaded), session: ui.Session.new(size) }
+  var player = Player { app: App.new(seed, :true_color), session: ui.Session.new(size) }
   player.render()
   player
 }
