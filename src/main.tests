@@ -3,6 +3,7 @@ import sockets { FakeSignals }
 import system { FakeEnv, FakeLog, FakeStdin, FakeStdout }
 import unix { FakeTerminal }
 import extra/tui
+import ./fieldwork { Terrain, terrain }
 
 with Env = FakeEnv.new(),
   Log = FakeLog.new(),
@@ -227,4 +228,22 @@ test "whatever she presses, hills are never shaded without the colors for it" (a
   expect screen.contains(no_shading) == not has_colors
   expect screen.contains("▀")
     == (has_colors and actions.count(action => action is :switch) % 2 == 1)
+}
+
+test "with 256 colors, the valley is green and the summits have no pink rims" {
+  run_as_written()
+  Env.arguments = ["1"]
+  Env.vars["TERM"] = "xterm-256color"
+  type_slowly(["\r", "q"])
+  expect main() == 0
+
+  (x, y, allowed) = each(
+    (19, 1, Set.of([Terrain.green])),
+    (7, 10, Set.of([Terrain.tan, :white])),
+    (19, 12, Set.of([Terrain.tan, :white])),
+  )
+  styles = last_screen().runs()[y].flat_map(run => run.text.char_list().map(_ => run.style))
+  for style in styles[2 * x..][..2] {
+    expect allowed.has(terrain(style.color)) and allowed.has(terrain(style.background))
+  }
 }

@@ -1,5 +1,5 @@
 // A Session runs the view with no terminal.
-import ./fieldwork
+import ./fieldwork { channels }
 import ./grid { Cell, cell_at }
 import ./rope
 
@@ -460,21 +460,6 @@ fn Player.round_colors(edit self) {
   var terminal = tui.Pane.new(80, 24, 0)
   _ = terminal.push(@frame.runs().map(line => tui.format_runs(line, :ansi256)).join("\r\n"))
   @frame = terminal.frame(0)
-}
-
-// The red, green and blue of a color on the shaded map. Numbered ones are a cube, and then grays.
-fn channels(color: tui.Color) -> [Int; 3] {
-  levels = [0, 95, 135, 175, 215, 255]
-  match color {
-    :rgb(red, green, blue) => [Int(red), Int(green), Int(blue)]
-    :numbered(n) if n >= 232 => [8 + 10 * (Int(n) - 232); 3]
-    :numbered(n) if n >= 16 => [
-      levels[(n - 16) / 36],
-      levels[(n - 16) / 6 % 6],
-      levels[(n - 16) % 6],
-    ]
-    else => panic("the shaded map doesn't use the terminal's own colors")
-  }
 }
 
 test "with 256 colors, the storm doesn't redden a ridge that she rightly left out" {
