@@ -1,12 +1,17 @@
 // A Session runs the view with no terminal.
-import ./fieldwork { channels }
+import colors { ColorSupport }
+import ./fieldwork { channels, terrain }
 import ./grid { Cell, cell_at }
 import ./rope
 
 type Player { app: App, session: ui.Session, frame: tui.Frame = tui.Frame.new((0, 0)) }
 
-fn Player.new(seed: u32 = 1, size: (Int, Int) = (80, 24)) -> Player {
-  var player = Player { app: App.new(seed, :true_color), session: ui.Session.new(size) }
+fn Player.new(
+  seed: u32 = 1,
+  size: (Int, Int) = (80, 24),
+  palette: ColorSupport = :true_color,
+) -> Player {
+  var player = Player { app: App.new(seed, palette), session: ui.Session.new(size) }
   player.render()
   player
 }
@@ -471,6 +476,107 @@ test "with 256 colors, the storm doesn't redden a ridge that she rightly left ou
   for cell in grid.all_cells {
     [red, green, _] = channels(halves(screen, cell)[1].style.background)
     if player.hue_earned(cell) is :dull { expect red <= green }
+  }
+}
+
+// The colors of the ground on a cell, which a mark with a badge hides.
+fn ground_colors(screen: [List<tui.Run>], cell: Cell) -> List<tui.Color> {
+  var found = List<tui.Color>()
+  for half in halves(screen, cell) {
+    if half.text == "▀" { found.push(half.style.color) }
+    if half.text is not "@" | "G" | "⚑" | "Y" | "N" | "♦" { found.push(half.style.background) }
+  }
+
+  found
+}
+
+// From 0 for black to 1 for white.
+fn lightness(color: tui.Color) -> F64 {
+  [red, green, blue] = channels(color)
+  colors.rgb(u8(red), u8(green), u8(blue)).to_oklab().0
+}
+
+test "with 256 colors, land runs from green through tan to white, even under a rope or a trail" (
+  seed: u32,
+  flags: Flags,
+) {
+  set_time_limit(120s)
+  var player = Player.new(seed, palette: :ansi256)
+  for flag in flags {
+    player.go_to(flag)
+    player.press("fc")
+  }
+
+  player.round_colors()
+  screen = player.characters()
+  site = player.app.survey.site
+  for cell in grid.all_cells {
+    near = [cell] + Direction.all.filter_map(direction => grid.neighbor(cell, direction))
+    levels = near.map(other => site.drainage.level(other))
+    for ground in ground_colors(screen, cell) {
+      match terrain(ground) {
+        :green => expect levels.any(level => level < 450)
+        :tan => expect levels.any(level => level > 250)
+        :white => expect levels.any(level => level > 500)
+        :water => expect near.any(other => site.streams[other] or site.drainage.is_pond(other))
+        :pink | :gray => expect terrain(ground) is not :pink | :gray
+      }
+    }
+
+    if (site.streams[cell] or site.drainage.is_pond(cell)) and halves(screen, cell)[0].text == "▀" {
+      expect terrain(halves(screen, cell)[0].style.color) is :water
+    }
+  }
+}
+
+test "with 256 colors, the scale runs from green through tan to white in the map's own colors" {
+  var player = Player.new(palette: :ansi256)
+  player.round_colors()
+  screen = player.characters()
+  scale = screen[20][67..74].map(swatch => swatch.style.background)
+  expect scale.map(color => terrain(color)) == [:green, :green, :green, :tan, :tan, :tan, :white]
+  expect every i in 1..scale.size { lightness(scale[i - 1]) < lightness(scale[i]) }
+
+  on_map = grid.all_cells.flat_map(cell => ground_colors(screen, cell))
+  expect scale[..6].all(color => on_map.has(color))
+}
+
+// Of the neighbors that differ clearly in `full`, how many differ the same way in `rounded`.
+fn slopes_shown(full: [List<tui.Run>], rounded: [List<tui.Run>]) -> Int {
+  var shown = 0
+  for cell in grid.all_cells {
+    for direction in [Direction.east, :south] {
+      next = grid.neighbor(cell, direction) else continue
+      [real, seen] = [full, rounded].map(screen => {
+        lightness(halves(screen, next)[1].style.background)
+          - lightness(halves(screen, cell)[1].style.background)
+      }) else panic("there are two screens")
+
+      if real.abs() > 0.03 and real * seen > 0.0 { shown += 1 }
+    }
+  }
+
+  shown
+}
+
+test "with 256 colors, as many slopes show as the nearest of all 256 would show" (seed: u32) {
+  set_time_limit(120s)
+  var plain = Player.new(seed), player = Player.new(seed, palette: :ansi256)
+  full = plain.characters()
+  plain.round_colors()
+  player.round_colors()
+  expect slopes_shown(full, player.characters()) >= slopes_shown(full, plain.characters())
+}
+
+test "the storm paints the map alike for 256 colors and for full color" {
+  var full = Player.new(), few = Player.new(palette: :ansi256)
+  full.close_rectangle()
+  few.close_rectangle()
+  for keys in ["", "\x1b"] {
+    full.press(keys)
+    few.press(keys)
+    (one, other) = (full.characters(), few.characters())
+    expect grid.all_cells.all(cell => halves(one, cell) == halves(other, cell))
   }
 }
 
