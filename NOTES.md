@@ -29,4 +29,5 @@ None.
 - The match is correct ÷ (correct + wrong + missed), rounded down.
 - The sidebar's score has `(retry)` under it on a retry, since a message can replace the score under the map.
 - While the storm runs, only Esc and `q` work. In a window that's too small, only `q` does, and the water waits.
+- With 256 colors, land before the storm and the sidebar's scale use only greens, tans and whites, with no dark gray or pink.
 - Nothing is saved.

@@ -27,12 +27,21 @@ pub fn draw(edit frame: Frame, app: App) {
 
 fn draw_shaded(edit frame: Frame, app: App, cell: Cell, shown: [Mark]) {
   verdict = app.verdict(cell)
+
+  // The storm mixes its own colors from the exact ones.
+  is_rounded = app.palette is :ansi256 and app.survey.outcome is none
   for side in 0..2 {
     (x, y) = (2 * grid.column(cell) + side, grid.row(cell))
-    (top, bottom) = app.relief.half(cell, side)
+    (top, bottom) = app.relief.half(cell, side, is_rounded)
     (upper, lower) = (weathered(top, app, verdict), weathered(bottom, app, verdict))
     if shown.get(side) is some(mark) {
-      frame.put(x, y, mark.glyph, mark.style(upper.mix(lower, 0.5)))
+      // A blend of two rounded colors would leave the scale again.
+      frame.put(
+        x,
+        y,
+        mark.glyph,
+        mark.style(if is_rounded { upper } else { upper.mix(lower, 0.5) }),
+      )
     } else {
       frame.put(x, y, "▀", Style { color: upper.color(), background: lower.color() })
     }

@@ -1,4 +1,5 @@
 // Colors that can be mixed before they go to the terminal.
+import colors
 import extra/tui
 
 // Each channel runs from 0 to 255.
@@ -28,6 +29,11 @@ pub fn Paint.is_dark(self) -> Bool { @brightness() < 115.0 }
 pub fn Paint.without_warmth(self) -> Paint {
   gray = @brightness()
   Paint { red: gray, green: gray, blue: max(@blue, gray) }
+}
+
+// Its lightness, and then two numbers for its hue, in a space where distances match the eye's.
+pub fn Paint.to_oklab(self) -> (F64, F64, F64) {
+  colors.rgb(channel(@red), channel(@green), channel(@blue)).to_oklab()
 }
 
 pub fn Paint.color(self) -> tui.Color { :rgb(channel(@red), channel(@green), channel(@blue)) }

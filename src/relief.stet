@@ -20,7 +20,29 @@ const tints = [
   hex(0xffffff),
 ]
 
-pub type Relief { pixels: List<Paint> }
+// Those of a terminal's 256 colors that pass for the tints. Left to choose from them all, it would
+// round a dark green to gray, and a pale tan to pink.
+const tints_of_256: List<Paint> = [
+  hex(0x005f00),
+  hex(0x008700),
+  hex(0x5f8700),
+  hex(0x5f875f),
+  hex(0x5faf5f),
+  hex(0x87af5f),
+  hex(0xafaf5f),
+  hex(0xafaf87),
+  hex(0xd7af87),
+  hex(0xd7d787),
+  hex(0xd7d7af),
+  hex(0xe4e4e4),
+  hex(0xeeeeee),
+  hex(0xffffff),
+]
+
+const oklab_of_256: List<(F64, F64, F64)> = tints_of_256.map(color => color.to_oklab())
+
+// The picture is also kept rounded to 256 colors, since that's slow to do for every frame.
+pub type Relief { pixels: List<Paint>, rounded_pixels: List<Paint> }
 
 pub fn Relief.new(site: Site) -> Relief {
   var pixels = List.filled_by(width * height, at => ground(site, at % width, at / width))
@@ -34,13 +56,15 @@ pub fn Relief.new(site: Site) -> Relief {
     }
   }
 
-  Relief { pixels }
+  rounded_pixels = pixels.map(pixel => if pixel == water { water } else { rounded(pixel) })
+  Relief { pixels, rounded_pixels }
 }
 
 // The upper and lower pixels in the left (0) or right (1) half of a cell.
-pub fn Relief.half(self, cell: Cell, side: Int) -> (Paint, Paint) {
+pub fn Relief.half(self, cell: Cell, side: Int, is_rounded: Bool = false) -> (Paint, Paint) {
   upper = 2 * row(cell) * width + 2 * column(cell) + side
-  (@pixels[upper], @pixels[upper + width])
+  pixels = if is_rounded { @rounded_pixels[..] } else { @pixels[..] }
+  (pixels[upper], pixels[upper + width])
 }
 
 // The color for a height, where 0 is the lowest ground and 1 is the highest.
@@ -48,6 +72,17 @@ pub fn tint(share: F64) -> Paint {
   position = share * F64(tints.size - 1)
   below = position.floor().to_int_clamped(0, tints.size - 2)
   tints[below].mix(tints[below + 1], position - F64(below))
+}
+
+// The nearest color for this land on a terminal with 256. Lightness counts double, since that's
+// what shows ridges and valleys.
+pub fn rounded(land: Paint) -> Paint {
+  (lightness, a, b) = land.to_oklab()
+  nearest = oklab_of_256.find_min_by(other => {
+    (2.0 * (other.0 - lightness)).powi(2) + (other.1 - a).powi(2) + (other.2 - b).powi(2)
+  }) else panic("the list isn't empty")
+
+  tints_of_256[nearest]
 }
 
 fn ground(site: Site, x: Int, y: Int) -> Paint {

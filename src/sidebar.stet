@@ -34,7 +34,11 @@ pub fn show(app: App) {
     legend(app.look, :cup_out, "ran elsewhere")
   }
 
-  if app.look is :shaded { height_scale() } else { ui.label("0 low  9 high") }
+  if app.look is :shaded {
+    height_scale(app.palette is :ansi256)
+  } else {
+    ui.label("0 low  9 high")
+  }
 }
 
 fn score_card(look: Look, score: Score, is_retry: Bool) {
@@ -86,10 +90,11 @@ fn sample(look: Look, mark: Mark, ground: Paint) -> Run {
   }
 }
 
-fn height_scale() {
-  swatches = List.filled_by(7, i => Run {
+fn height_scale(is_rounded: Bool) {
+  tints = List.filled_by(7, i => relief.tint(F64(i) / 6.0))
+  swatches = tints.map(tint => Run {
     text: " ",
-    style: Style { background: relief.tint(F64(i) / 6.0).color() },
+    style: Style { background: (if is_rounded { relief.rounded(tint) } else { tint }).color() },
   })
 
   ui.styled_text([Run { text: "low " }] + swatches + [Run { text: " high" }])
