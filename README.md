@@ -58,4 +58,4 @@ Before any hills are offered, the program checks the size of their catchment, an
 - That numbered hills stay the same. The heights and gauges of hills 0 to 99, 9999 and 4294967295 are pinned.
 - The numbers in the rules: 30 flags, 10 cups, two flags to close a loop, 14 cells to a stream, and 130 to 240 to a catchment.
 - That a rope lies on the same cells whichever way you walk it.
-- The keys, and all that's drawn or printed. That includes the relief, the rope, the storm's colors, the sidebar, and how cups and the storm move a step at a time and when each cell gets its color.
+- The keys, and all that's drawn or printed. That includes the relief in full color and in 256, the rope, the storm's colors, the sidebar, the briefing's rules, a cup's words, the `(retry)` on a score, and how cups and the storm move a step at a time and when each cell gets its color.
