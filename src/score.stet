@@ -29,6 +29,7 @@ pub fn tally(enclosed: Area, catchment: Area) -> Score {
 
   var score = Score {}
   for cell in 0..cell_count {
+    // Each count is stated as its claim is.
     invariant score.correct == range_list(0, cell).count(done => enclosed[done] and catchment[done])
 
     // This one is kept so that the three read alike.

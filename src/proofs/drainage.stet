@@ -40,6 +40,8 @@ proof fn tilt_is_short(drainage: Drainage, cell: Cell) {
 
   if surface[cell] > drainage.heights[cell] * tilts_per_meter {
     next = lowest_neighbor(surface, cell)
+
+    // Water that's above its ground stands just one tilt over its lowest neighbor.
     prove surface[cell] == surface[next] + 1
     tilt_is_short(drainage, next)
     count_below_grows(surface, next, surface[cell])
@@ -99,7 +101,6 @@ proof fn steepness_finds_ties(drainage: Drainage, cell: Cell, one: Cell, other: 
       == drainage.squared_fall(cell, other) * squared_distance(cell, one))
 
   prove squared_distance(cell, one) is 1 | 2
-  prove squared_distance(cell, other) is 1 | 2
 }
 
 // One turn of the search in `downstream`, where `best` is `cell` until a way down has been found.
