@@ -36,12 +36,8 @@ fn draw_shaded(edit frame: Frame, app: App, cell: Cell, shown: [Mark]) {
     (upper, lower) = (weathered(top, app, verdict), weathered(bottom, app, verdict))
     if shown.get(side) is some(mark) {
       // A blend of two rounded colors would leave the scale again.
-      frame.put(
-        x,
-        y,
-        mark.glyph,
-        mark.style(if is_rounded { upper } else { upper.mix(lower, 0.5) }),
-      )
+      ground = if is_rounded { upper } else { upper.mix(lower, 0.5) }
+      frame.put(x, y, mark.glyph, mark.style(ground))
     } else {
       frame.put(x, y, "▀", Style { color: upper.color(), background: lower.color() })
     }
