@@ -204,21 +204,26 @@ table Action | keys: Str {
   help       | "??"
 }
 
+table TerminalKind | term: Str        | variable: Str? | has_colors: Bool {
+  full_color       | "xterm"          | "COLORTERM"    | true
+  colors_256       | "xterm-256color" | none           | true
+  no_color         | "xterm-256color" | "NO_COLOR"     | false
+  xterm            | "xterm"          | none           | false
+  console          | "linux"          | none           | false
+}
+
 type Actions = List<Action> where it.size <= 6
 
-test "whatever she presses, hills are never shaded without the colors for it" (actions: Actions) {
+test "whatever she presses, hills are never shaded without the colors for it" (
+  kind: TerminalKind,
+  actions: Actions,
+) {
   set_time_limit(120s)
   run_as_written()
   Env.arguments = ["1"]
-  (term, extra, has_colors) = each(
-    ("xterm-256color", "", true),
-    ("xterm", "COLORTERM", true),
-    ("xterm-256color", "NO_COLOR", false),
-    ("xterm", "", false),
-    ("linux", "", false),
-  )
-  Env.vars["TERM"] = term
-  if extra != "" { Env.vars[extra] = "truecolor" }
+  Env.vars["TERM"] = kind.term
+  if kind.variable is some(name) { Env.vars[name] = "truecolor" }
+  has_colors = kind.has_colors
   turns = ["\r"] + actions.map(action => action.keys) + ["v", "q"]
   for i, keys in turns { Stdin.after(1s + 100ms * i, keys) }
   expect main() == 0 and Stdout.out.contains("▀") == has_colors

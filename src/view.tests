@@ -514,12 +514,13 @@ test "with 256 colors, land runs from green through tan to white, even under a r
     near = [cell] + Direction.all.filter_map(direction => grid.neighbor(cell, direction))
     levels = near.map(other => site.drainage.level(other))
     for ground in ground_colors(screen, cell) {
+      expect terrain(ground) is not :pink | :gray
       match terrain(ground) {
         :green => expect levels.any(level => level < 450)
         :tan => expect levels.any(level => level > 250)
         :white => expect levels.any(level => level > 500)
         :water => expect near.any(other => site.streams[other] or site.drainage.is_pond(other))
-        :pink | :gray => expect terrain(ground) is not :pink | :gray
+        :pink | :gray => {}
       }
     }
 
