@@ -13,6 +13,9 @@ None.
 7. Every map can be solved perfectly with the flags in my bundle.
 8. Within one run, a retry's score never passes for a first try's.
 9. Whatever I'm told about a cup is true of the route that its water took.
+10. However I reworked my loop, it's one that I could have planted flag by flag from my bundle, and it scores just the same.
+11. Undoing a change, or cancelling a grab, gives back exactly the flags that I had, in their order.
+12. A storm's marks never show before the storm of a first try.
 
 ## Other rules
 - Water runs to the steepest of a cell's eight neighbors, where a diagonal is √2 times as far. Equal slopes go to the neighbor that's nearer a way off its flat, and then in the order N, E, S, W, NE, SE, SW, NW.
@@ -23,6 +26,17 @@ None.
 - Walking is free, and nothing blocks it but the map's edge.
 - A flag can't be planted on the gauge, or twice running on one cell. A loop needs at least two.
 - A rope may cross itself. All the land that it fences in is enclosed.
+- `g` takes a flag before rope, and the latest in the loop's order of several on one cell. It's refused on the gauge and on bare ground, and the loose end that trails her isn't laid rope.
+- A grabbed flag keeps its place in the order. Grabbed rope takes a flag from the bundle at once, which goes between that stretch's ends, and an empty bundle refuses it.
+- A carried flag shows beside her, and the ropes that are tied to it follow her as loose ones. No other loose end shows, and the key row says how to set it down.
+- It can't be set down on the gauge, or on the cell of the flag just before or after it, and she then keeps carrying it. `u`, `d` and Enter are refused while she does.
+- `d` takes the latest flag on her cell, and the rope joins its neighbors. It's refused where there's none, or if it would leave two in a row on one cell.
+- Undoing goes all the way back to the start, and never moves her or returns a cup. A cancelled grab, or a standing flag that's set down where it stood, is no change.
+- After the storm, `f`, `g`, `d` and `u` are refused.
+- `m` works wherever `r` does, and gives fresh cups. She stays where she is, with her own flags and all that she could undo. `r` and `n` start with no flags, no marks and nothing to undo.
+- While she mends, the rope is laid on from the last flag to the gauge, and that stretch can be grabbed too. No loose end trails her, and `f` still adds a last flag.
+- While she mends, the hills have their ordinary colors, with the last storm's `x` and `+` easy to read on them in every view. A cup's trail or letter covers those.
+- Such an `x` shows just while her loop, closed as it stands, would still enclose that cell, and a `+` just while it wouldn't. A carried flag changes no mark until it's set down, and new mistakes go unmarked until the next storm.
 - Pouring again on a tested cell replays that cup, and costs nothing.
 - She can walk on while a cup runs. Its answer then speaks of the `Y` or `N` that she left behind, and not of where she stands.
 - A cup's answer has at most one remark, the first of these that's true: it was poured on the map's edge; its own cell's steepest ways down were tied, with the way that it took; it crossed a pond before the gauge; it crossed a flat before the gauge. A cell with no lower neighbor has no tie, and a pond counts at its water level.
@@ -30,4 +44,5 @@ None.
 - The sidebar's score has `(retry)` under it on a retry, since a message can replace the score under the map.
 - While the storm runs, only Esc and `q` work. In a window that's too small, only `q` does, and the water waits.
 - With 256 colors, land before the storm and the sidebar's scale use only greens, tans and whites, with no dark gray or pink.
+- The briefing has two pages. Enter or Space goes on from each, and Esc or `?` closes it from either.
 - Nothing is saved.
