@@ -9,7 +9,13 @@ import ./storm { Storm }
 import ./survey { Cup, Refusal, Survey, is_truthful }
 
 // What the learner is told about her last action.
-pub type Notice = refused(Refusal) | too_few_colors | flag_pulled | cup_ran(Cup)
+pub type Notice =
+  | refused(Refusal)
+  | too_few_colors
+  | flag_pulled
+  | flag_removed
+  | removal_undone
+  | cup_ran(Cup)
 
 // A cup whose water is still running, and how far along its route it has come.
 pub data Pouring { cup: Cup, step: Size = 0 }
@@ -87,12 +93,25 @@ pub fn App.plant_flag(edit self) {
   @survey.plant_flag() catch refusal { @notice = :refused(refusal) }
 }
 
-pub fn App.pull_flag(edit self) {
+pub fn App.remove_flag(edit self) {
   claim if @is_refused() { identical(@survey, old @survey) }
   claim @is_refused() or @survey.flags.size + 1 == (old @survey.flags).size
 
-  @notice = :flag_pulled
-  @survey.pull_flag() catch refusal { @notice = :refused(refusal) }
+  @notice = :flag_removed
+  @survey.remove_flag() catch refusal { @notice = :refused(refusal) }
+}
+
+pub fn App.undo(edit self) {
+  claim if @is_refused() { identical(@survey, old @survey) }
+  claim @is_refused() or @survey.history + [@survey.flags] == old @survey.history
+
+  standing = @survey.flags.size
+  @survey.undo() catch refusal {
+    @notice = :refused(refusal)
+    return
+  }
+
+  @notice = if @survey.flags.size < standing { :flag_pulled } else { :removal_undone }
 }
 
 pub fn App.pour(edit self) {

@@ -9,6 +9,8 @@ pub fn current(app: App) -> Text {
     some(:refused(refusal)) => explain(refusal)
     some(:too_few_colors) => "This terminal has too few colors for shaded hills."
     some(:flag_pulled) => "Your latest flag is back in the bundle."
+    some(:flag_removed) => "That flag is back in the bundle."
+    some(:removal_undone) => "The flag that you removed is back in your loop."
     some(:cup_ran(cup)) => describe_cup(cup, app.survey)
     none if app.pouring is not none => "Watch where the water runs."
     none if app.storm is some(storm) =>
@@ -69,12 +71,14 @@ fn describe_cup(cup: Cup, survey: Survey) -> Text {
 }
 
 table explain(refusal: Refusal) -> Str {
-  :edge_of_map       => "That's the edge of the map."
-  :loop_is_closed    => "Your loop is closed, and the storm has judged it."
-  :out_of_flags      => "Your bundle is empty. Pull up a flag, or walk back to the gauge and close the loop."
-  :rope_is_tied_here => "The rope is already tied here. Walk on to plant the next flag."
-  :no_flag_planted   => "You haven't planted a flag."
-  :out_of_cups       => "You have no cups left. The heights around you show which way is down."
-  :away_from_gauge   => "Walk back to the gauge (G) to close your loop."
-  :too_few_flags     => "Plant at least two flags before you close your loop."
+  :edge_of_map          => "That's the edge of the map."
+  :loop_is_closed       => "Your loop is closed, and the storm has judged it."
+  :out_of_flags         => "Your bundle is empty. Pull up a flag, or walk back to the gauge and close the loop."
+  :rope_is_tied_here    => "The rope is already tied here. Walk on to plant the next flag."
+  :no_flag_planted      => "You haven't planted a flag."
+  :no_flag_here         => "There's no flag here to remove."
+  :neighbors_would_meet => "Removing this flag would leave two in a row on one spot. Remove one of those first."
+  :out_of_cups          => "You have no cups left. The heights around you show which way is down."
+  :away_from_gauge      => "Walk back to the gauge (G) to close your loop."
+  :too_few_flags        => "Plant at least two flags before you close your loop."
 }

@@ -14,6 +14,8 @@ pub type Refusal =
   | out_of_flags
   | rope_is_tied_here
   | no_flag_planted
+  | no_flag_here
+  | neighbors_would_meet
   | out_of_cups
   | away_from_gauge
   | too_few_flags
@@ -28,12 +30,17 @@ pub type Survey {
   pub readonly site: Site,
   pub readonly walker: Cell,
   pub readonly flags: List<Cell> = [],
+  // Her flags as they stood before each change that she can undo, oldest first.
+  pub readonly history: List<List<Cell>> = [],
   // The cups that were poured before the loop was closed.
   pub readonly cups: List<Cup> = [],
   pub readonly outcome: Outcome? = none,
 }
   claim @flags.size <= flags_in_bundle and @cups.size <= cups_in_canteen
   claim is_plantable(@site.gauge, @flags) and (@outcome is none or @flags.size >= fewest_flags)
+  claim every earlier in @history {
+    earlier.size <= flags_in_bundle and is_plantable(@site.gauge, earlier)
+  }
   claim every cup in @cups { is_truthful(cup, @site) }
   claim if @outcome is some(outcome) { is_fair(outcome, @site, @flags) }
   // No move gives a cup back or swaps the hills, and once the loop is closed she can only walk.
@@ -42,6 +49,10 @@ pub type Survey {
   }
   claim every method {
     old @outcome is none or identical(self, Survey { ..old self, walker: @walker })
+  }
+  // Each change to her flags leaves one step to undo, and nothing else does.
+  claim every method except [undo] {
+    @history == if @flags == old @flags { old @history } else { old @history + [old @flags] }
   }
 
 pub spec fn is_truthful(cup: Cup, site: Site) -> Bool {
@@ -84,27 +95,62 @@ pub fn Survey.plant_flag(edit self) {
       and (old @flags).last() != @walker
       and @walker != @site.gauge)
   claim if succeeds { @flags == old @flags + [@walker] } else { identical(self, old self) }
-  claim identical(self, Survey { ..old self, flags: @flags })
+  claim identical(self, Survey { ..old self, flags: @flags, history: @history })
 
   if @outcome is not none { fail Refusal.loop_is_closed }
   if @walker == @last_post() or @walker == @site.gauge { fail Refusal.rope_is_tied_here }
   if @flags_left() == 0 { fail Refusal.out_of_flags }
+  @history.push(@flags)
   @flags.push(@walker)
 }
 
-// Returns the latest flag to the bundle, from wherever she stands.
-pub fn Survey.pull_flag(edit self) {
-  claim succeeds == (@outcome is none and (old @flags).size > 0)
-  claim if succeeds {
-    @flags.size + 1 == (old @flags).size and @flags.is_prefix_of(old @flags)
+// Where the latest of the flags that she's standing on comes in the loop's order.
+fn Survey.flag_here(self) -> Size? {
+  claim if result is some(place) {
+    is_latest_on(@walker, @flags, place)
+  } else {
+    not @flags.has(@walker)
+  }
+
+  @flags.find_last_where(flag => flag == @walker)
+}
+
+spec fn is_latest_on(cell: Cell, flags: [Cell], place: Int) -> Bool {
+  0 <= place < flags.size
+    and flags[place] == cell
+    and every later in place + 1..flags.size { flags[later] != cell }
+}
+
+// Returns the flag that she's standing on to the bundle.
+pub fn Survey.remove_flag(edit self) {
+  spec here = (old self).flag_here()
+  claim succeeds
+    == (@outcome is none
+      and here is some(place)
+      and is_plantable(@site.gauge, (old @flags)[..place] + (old @flags)[place + 1..]))
+  claim if succeeds and here is some(place) {
+    @flags == (old @flags)[..place] + (old @flags)[place + 1..]
   } else {
     identical(self, old self)
   }
 
-  claim identical(self, Survey { ..old self, flags: @flags })
+  claim identical(self, Survey { ..old self, flags: @flags, history: @history })
 
   if @outcome is not none { fail Refusal.loop_is_closed }
-  _ = @flags.pop() else fail Refusal.no_flag_planted
+  place = @flag_here() else fail Refusal.no_flag_here
+  if place > 0 and @flags.get(place + 1) == @flags[place - 1] { fail Refusal.neighbors_would_meet }
+  @history.push(@flags)
+  _ = @flags.remove(place)
+}
+
+// Takes back her latest change to the flags, from wherever she stands.
+pub fn Survey.undo(edit self) {
+  claim succeeds == (@outcome is none and (old @history).size > 0)
+  claim if succeeds { @history + [@flags] == old @history } else { identical(self, old self) }
+  claim identical(self, Survey { ..old self, flags: @flags, history: @history })
+
+  if @outcome is not none { fail Refusal.loop_is_closed }
+  @flags = @history.pop() else fail Refusal.no_flag_planted
 }
 
 // Pours a cup where she stands. That's free on a cell that she has tested, and after the storm.

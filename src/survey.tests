@@ -46,7 +46,7 @@ test "there are ten cups, and watching one again is free" {
 
 test "there are thirty flags, and one that's pulled up can be planted again" {
   var survey = Survey.new(Site.new(1))
-  expect survey.pull_flag() fails :no_flag_planted
+  expect survey.undo() fails :no_flag_planted
   for x in 0..30 {
     survey.go_to(cell_at(x, 0))
     survey.plant_flag()
@@ -54,7 +54,7 @@ test "there are thirty flags, and one that's pulled up can be planted again" {
 
   survey.walk(:east)
   expect survey.plant_flag() fails :out_of_flags
-  survey.pull_flag()
+  survey.undo()
   survey.plant_flag()
   expect survey.flags.last() == cell_at(30, 0)
   expect survey.walk(:east) fails :edge_of_map
@@ -75,7 +75,7 @@ test "a loop closes only at the gauge, with two flags, and then stays as it is" 
 
   survey.walk(:south)
   expect survey.plant_flag() fails :loop_is_closed
-  expect survey.pull_flag() fails :loop_is_closed
+  expect survey.undo() fails :loop_is_closed
   expect survey.close_loop() fails :loop_is_closed
 }
 

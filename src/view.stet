@@ -91,7 +91,8 @@ fn handle_keys(edit app: App) {
   }
 
   if ui.is_pressed(:char('f')) or ui.is_pressed(:char(' ')) { app.plant_flag() }
-  if ui.is_pressed(:char('u')) or ui.is_pressed(:backspace) { app.pull_flag() }
+  if ui.is_pressed(:char('d')) { app.remove_flag() }
+  if ui.is_pressed(:char('u')) or ui.is_pressed(:backspace) { app.undo() }
   if ui.is_pressed(:char('c')) { app.pour() }
   if ui.is_pressed(:enter) { app.close_loop() }
   if ui.is_pressed(:char('v')) { app.toggle_look() }

@@ -33,13 +33,14 @@ fn Player.go_to(edit self, cell: Cell) {
   @render()
 }
 
+fn Player.press_at(edit self, cell: Cell, keys: Str) {
+  @go_to(cell)
+  @press(keys)
+}
+
 // Plants these flags, and walks back to the gauge.
 fn Player.walk_loop(edit self, flags: [Cell]) {
-  for flag in flags {
-    @go_to(flag)
-    @press("f")
-  }
-
+  for flag in flags { @press_at(flag, "f") }
   @go_to(@app.survey.site.gauge)
 }
 
@@ -211,6 +212,9 @@ test "a key that's refused is explained, and costs her nothing" {
     ("jf", "f", "already tied here"),
     ("j" + "jfkf".repeat(15) + "h", "f", "bundle is empty"),
     ("jc", "u", "haven't planted"),
+    ("jjfk", "d", "no flag here"),
+    ("jfjfkfj", "d", "two in a row"),
+    ("jflf7\r\x1b", "d", "loop is closed"),
     ("cj".repeat(10), "c", "no cups left"),
     ("jfk", "\r", "at least two flags"),
     ("jfjf", "\r", "Walk back"),
@@ -655,7 +659,7 @@ test "while the storm runs, only Esc and q work" {
   var player = Player.new()
   player.close_rectangle()
   before = player.app
-  for key in "kjlh12346789f uc\r\x7fv?arn".chars {
+  for key in "kjlh12346789f duc\r\x7fv?arn".chars {
     player.press("{key}")
     expect player.app == before
   }
@@ -998,4 +1002,57 @@ test "any play keeps the screen whole" (seed: u32, moves: List<Move>) {
     expect not player.sees("…")
     expect player.app.shows_briefing or player.marks_on(player.app.survey.walker).starts_with("@")
   }
+}
+
+// Closed as they are, these score 180 correct, 35 wrong and 32 missed on hills 1.
+const four_flags: List<Cell> = [cell_at(10, 5), cell_at(10, 15), cell_at(25, 15), cell_at(27, 4)]
+
+fn Player.with_flags(flags: [Cell]) -> Player {
+  var player = Player.new()
+  player.walk_loop(flags)
+  player
+}
+
+// Walks back to the gauge, closes the loop and skips the storm.
+fn Player.finish(edit self) {
+  @press_at(@app.survey.site.gauge, "\r")
+  @press("\x1b")
+}
+
+fn Player.score_line(self) -> Text { @frame.text().lines()[21].trim_end() }
+
+test "d removes a flag, the rope joins its neighbors, and u puts it back in its place" {
+  var player = Player.with_flags(four_flags)
+  place = each(0..4)
+  others = four_flags[..place] + four_flags[place + 1..]
+  player.press_at(four_flags[place], "d")
+  expect player.app.survey.flags == others and player.sees("Flags left 27")
+  expect player.sees("back in the bundle")
+  expect player.rope_shown() == rope.along([cell_at(20, 2)] + others)
+
+  player.press(each("u", "\x7f"))
+  expect player.app.survey.flags == four_flags and player.sees("Flags left 26")
+  expect player.sees("back in your loop") and player.app.survey.walker == four_flags[place]
+}
+
+test "d takes the latest flag on a cell, and never leaves two in a row on one" {
+  var player = Player.with_flags([cell_at(10, 5), cell_at(10, 15), cell_at(10, 5), cell_at(27, 4)])
+  player.press_at(cell_at(10, 15), "d")
+  expect player.sees("two in a row") and player.sees("Flags left 26")
+  player.press_at(cell_at(10, 5), "d")
+  expect player.app.survey.flags == [cell_at(10, 5), cell_at(10, 15), cell_at(27, 4)]
+  player.finish()
+  expect player.score_line() == "119 correctly enclosed, 9 wrongly enclosed, 93 missed. Match: 53%"
+}
+
+test "her only flag can be removed, and undoing goes back through that to the start" {
+  var player = Player.new()
+  player.press("jfd")
+  expect player.sees("Flags left 30")
+  player.press("u")
+  expect player.app.survey.flags == [cell_at(20, 3)]
+  player.press("u")
+  expect player.sees("Flags left 30") and player.sees("latest flag is back in the bundle")
+  player.press("u")
+  expect player.sees("haven't planted a flag")
 }
