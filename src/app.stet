@@ -14,6 +14,7 @@ pub type Notice =
   | too_few_colors
   | flag_pulled
   | flag_removed
+  | move_undone
   | removal_undone
   | cup_ran(Cup)
 
@@ -101,6 +102,29 @@ pub fn App.remove_flag(edit self) {
   @survey.remove_flag() catch refusal { @notice = :refused(refusal) }
 }
 
+pub fn App.grab(edit self) {
+  claim if @is_refused() { identical(@survey, old @survey) }
+  claim @is_refused() or (@survey.carried is not none and @survey.flags == old @survey.flags)
+
+  @notice = none
+  @survey.grab() catch refusal { @notice = :refused(refusal) }
+}
+
+pub fn App.set_down(edit self) {
+  claim if @is_refused() { identical(@survey, old @survey) }
+  claim @is_refused() or (@survey.carried is none and @survey.flags.has(old @survey.walker))
+
+  @notice = none
+  @survey.set_down() catch refusal { @notice = :refused(refusal) }
+}
+
+pub fn App.cancel_grab(edit self) {
+  claim @survey.carried is none and @survey.flags == old @survey.flags
+
+  @notice = none
+  @survey.cancel_grab()
+}
+
 pub fn App.undo(edit self) {
   claim if @is_refused() { identical(@survey, old @survey) }
   claim @is_refused() or @survey.history + [@survey.flags] == old @survey.history
@@ -111,7 +135,13 @@ pub fn App.undo(edit self) {
     return
   }
 
-  @notice = if @survey.flags.size < standing { :flag_pulled } else { :removal_undone }
+  @notice = if @survey.flags.size < standing {
+    :flag_pulled
+  } else if @survey.flags.size == standing {
+    :move_undone
+  } else {
+    :removal_undone
+  }
 }
 
 pub fn App.pour(edit self) {

@@ -252,3 +252,14 @@ test "with 256 colors, the valley is green and the summits have no pink rims" {
     expect allowed.has(terrain(style.color)) and allowed.has(terrain(style.background))
   }
 }
+
+test "a loop that was reworked before the storm is printed as a first try" {
+  run_as_written()
+  Env.arguments = ["1"]
+  four_flags = "111hhhhhhhf{"j".repeat(10)}f{"l".repeat(15)}f99{"k".repeat(9)}f"
+  type_slowly(["\r{four_flags}11{"j".repeat(9)}ghhhf77{"k".repeat(11)}\r", "q"])
+  expect main() == 0
+  expect Stdout.out.ends_with(
+    "Hills 1: 180 correctly enclosed, 17 wrongly enclosed, 32 missed. Match: 78%\n"
+  )
+}

@@ -7,6 +7,7 @@ import ./marks { Mark }
 import ./paint { Paint }
 import ./rope
 import ./score { Verdict }
+import ./survey { Grab, Survey }
 
 // At most one mark for each cell. A later mark replaces an earlier one.
 type Layer = [Mark?; grid.cell_count]
@@ -76,21 +77,44 @@ fn marks_on(is_walker: Bool, gear: Mark?, water: Mark?) -> List<Mark> {
 // The rope's loose end shows where it would lie if she tied it where she stands.
 fn gear_marks(app: App) -> Layer {
   survey = app.survey
+  if survey.carried is some(grab) { return gear_while_carrying(survey, grab) }
+
   flags = if app.shows_answer { survey.site.answer } else { survey.flags }
   var layer = empty_layer
   if survey.outcome is none {
-    for cell in rope.stretch(survey.last_post(), survey.walker) {
-      if cell != survey.walker { layer[cell] = :loose_rope }
-    }
-
+    mark_loose_rope(edit layer, survey.last_post(), survey.walker)
     mark_area(edit layer, rope.along([survey.site.gauge] + flags), :rope)
   } else {
     mark_area(edit layer, rope.around(survey.site.gauge, flags), :rope)
   }
 
-  for flag in flags { layer[flag] = :flag }
-  layer[survey.site.gauge] = :gauge
+  mark_posts(edit layer, survey.site.gauge, flags)
   layer
+}
+
+// The rope is laid up to the flag before hers, and on from the one after. Between those it's loose.
+fn gear_while_carrying(survey: Survey, grab: Grab) -> Layer {
+  gauge = survey.site.gauge
+  before = [gauge] + grab.before(survey.flags)
+  after = grab.after(survey.flags)
+  var layer = empty_layer
+  mark_loose_rope(edit layer, before[before.size - 1], survey.walker)
+  if after.first() is some(post) { mark_loose_rope(edit layer, post, survey.walker) }
+  mark_area(edit layer, rope.along(before), :rope)
+  mark_area(edit layer, rope.along(after), :rope)
+  mark_posts(edit layer, gauge, before + [survey.walker] + after)
+  layer
+}
+
+fn mark_loose_rope(edit layer: Layer, post: Cell, walker: Cell) {
+  for cell in rope.stretch(post, walker) {
+    if cell != walker { layer[cell] = :loose_rope }
+  }
+}
+
+fn mark_posts(edit layer: Layer, gauge: Cell, posts: [Cell]) {
+  for post in posts { layer[post] = :flag }
+  layer[gauge] = :gauge
 }
 
 // Each cup leaves a trail, and its answer where it was poured. A running cup has no answer yet. The

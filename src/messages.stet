@@ -10,6 +10,7 @@ pub fn current(app: App) -> Text {
     some(:too_few_colors) => "This terminal has too few colors for shaded hills."
     some(:flag_pulled) => "Your latest flag is back in the bundle."
     some(:flag_removed) => "That flag is back in the bundle."
+    some(:move_undone) => "The flag that you moved is back where it stood."
     some(:removal_undone) => "The flag that you removed is back in your loop."
     some(:cup_ran(cup)) => describe_cup(cup, app.survey)
     none if app.pouring is not none => "Watch where the water runs."
@@ -22,7 +23,9 @@ pub fn current(app: App) -> Text {
 }
 
 fn advice(survey: Survey) -> Str {
-  if survey.flags.is_empty() {
+  if survey.carried is not none {
+    "You're carrying a flag. Walk to where it belongs, and press g, f or Space to set it down. Esc cancels the grab."
+  } else if survey.flags.is_empty() {
     "Fence in all the land whose rain runs past the gauge (G). Climb the slope beside it, and plant a flag wherever the ridge bends."
   } else if survey.reason_not_to_close() is none {
     "You're back at the gauge. Press Enter to close your loop and call the storm."
@@ -78,6 +81,10 @@ table explain(refusal: Refusal) -> Str {
   :no_flag_planted      => "You haven't planted a flag."
   :no_flag_here         => "There's no flag here to remove."
   :neighbors_would_meet => "Removing this flag would leave two in a row on one spot. Remove one of those first."
+  :nothing_to_grab      => "There's nothing to grab here. Stand on one of your flags."
+  :hands_are_full       => "You're carrying a flag. First set it down with g, f or Space, or cancel with Esc."
+  :hands_are_empty      => "You aren't carrying a flag."
+  :cannot_set_down_here => "A flag can't stand on the gauge, or on the flag just before or after it. Walk on to set it down, or cancel with Esc."
   :out_of_cups          => "You have no cups left. The heights around you show which way is down."
   :away_from_gauge      => "Walk back to the gauge (G) to close your loop."
   :too_few_flags        => "Plant at least two flags before you close your loop."

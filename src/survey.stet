@@ -16,6 +16,10 @@ pub type Refusal =
   | no_flag_planted
   | no_flag_here
   | neighbors_would_meet
+  | nothing_to_grab
+  | hands_are_full
+  | hands_are_empty
+  | cannot_set_down_here
   | out_of_cups
   | away_from_gauge
   | too_few_flags
@@ -26,12 +30,22 @@ pub data Cup { source: Cell, route: List<Cell>, reaches_gauge: Bool }
 // What the storm showed.
 pub data Outcome { enclosed: Area, catchment: Area, score: Score }
 
+// A flag in her hand, and its place in the loop's order.
+pub data Grab { place: Size }
+
+// The flags that come before the one in her hand, and those that come after it.
+pub fn Grab.before(self, flags: [Cell]) -> [Cell] { flags[..@place] }
+
+pub fn Grab.after(self, flags: [Cell]) -> [Cell] { flags[@place + 1..] }
+
 pub type Survey {
   pub readonly site: Site,
   pub readonly walker: Cell,
   pub readonly flags: List<Cell> = [],
   // Her flags as they stood before each change that she can undo, oldest first.
   pub readonly history: List<List<Cell>> = [],
+  // A grab leaves `flags` as they were, until she sets the flag down.
+  pub readonly carried: Grab? = none,
   // The cups that were poured before the loop was closed.
   pub readonly cups: List<Cup> = [],
   pub readonly outcome: Outcome? = none,
@@ -41,6 +55,7 @@ pub type Survey {
   claim every earlier in @history {
     earlier.size <= flags_in_bundle and is_plantable(@site.gauge, earlier)
   }
+  claim if @carried is some(grab) { @outcome is none and grab.place < @flags.size }
   claim every cup in @cups { is_truthful(cup, @site) }
   claim if @outcome is some(outcome) { is_fair(outcome, @site, @flags) }
   // No move gives a cup back or swaps the hills, and once the loop is closed she can only walk.
@@ -79,6 +94,14 @@ pub fn Survey.last_post(self) -> Cell { @flags.last() else @site.gauge }
 
 pub fn Survey.has_tested(self, cell: Cell) -> Bool { @cups.any(cup => cup.source == cell) }
 
+// Her flags can be changed, and her loop closed, while it's open and her hands are free.
+pub spec fn Survey.is_free_to_work(self) -> Bool { @outcome is none and @carried is none }
+
+fn Survey.reason_not_to_work(self) -> Refusal? {
+  if @outcome is not none { return :loop_is_closed }
+  if @carried is not none { :hands_are_full } else { none }
+}
+
 pub fn Survey.walk(edit self, direction: Direction) {
   claim succeeds == (grid.neighbor(old @walker, direction) is not none)
   claim if succeeds { grid.neighbor(old @walker, direction) == @walker }
@@ -90,14 +113,14 @@ pub fn Survey.walk(edit self, direction: Direction) {
 
 pub fn Survey.plant_flag(edit self) {
   claim succeeds
-    == (@outcome is none
+    == ((old self).is_free_to_work()
       and (old @flags).size < flags_in_bundle
       and (old @flags).last() != @walker
       and @walker != @site.gauge)
   claim if succeeds { @flags == old @flags + [@walker] } else { identical(self, old self) }
   claim identical(self, Survey { ..old self, flags: @flags, history: @history })
 
-  if @outcome is not none { fail Refusal.loop_is_closed }
+  if @reason_not_to_work() is some(refusal) { fail refusal }
   if @walker == @last_post() or @walker == @site.gauge { fail Refusal.rope_is_tied_here }
   if @flags_left() == 0 { fail Refusal.out_of_flags }
   @history.push(@flags)
@@ -125,7 +148,7 @@ spec fn is_latest_on(cell: Cell, flags: [Cell], place: Int) -> Bool {
 pub fn Survey.remove_flag(edit self) {
   spec here = (old self).flag_here()
   claim succeeds
-    == (@outcome is none
+    == ((old self).is_free_to_work()
       and here is some(place)
       and is_plantable(@site.gauge, (old @flags)[..place] + (old @flags)[place + 1..]))
   claim if succeeds and here is some(place) {
@@ -136,20 +159,69 @@ pub fn Survey.remove_flag(edit self) {
 
   claim identical(self, Survey { ..old self, flags: @flags, history: @history })
 
-  if @outcome is not none { fail Refusal.loop_is_closed }
+  if @reason_not_to_work() is some(refusal) { fail refusal }
   place = @flag_here() else fail Refusal.no_flag_here
   if place > 0 and @flags.get(place + 1) == @flags[place - 1] { fail Refusal.neighbors_would_meet }
   @history.push(@flags)
   _ = @flags.remove(place)
 }
 
+// Picks up the flag that she's standing on.
+pub fn Survey.grab(edit self) {
+  claim succeeds == ((old self).is_free_to_work() and @flags.has(@walker))
+  claim if succeeds {
+    @carried is some(grab) and is_latest_on(@walker, @flags, grab.place)
+  } else {
+    identical(self, old self)
+  }
+
+  claim identical(self, Survey { ..old self, carried: @carried })
+
+  if @reason_not_to_work() is some(refusal) { fail refusal }
+  @carried = Grab { place: @flag_here() else fail Refusal.nothing_to_grab }
+}
+
+// Plants the flag in her hand where she stands, in its own place in the loop's order.
+pub fn Survey.set_down(edit self) {
+  claim succeeds
+    == (old @carried is some(grab)
+      and is_plantable(@site.gauge, with_flag_at(@walker, grab, old @flags)))
+  claim if succeeds and old @carried is some(grab) {
+    @carried is none and @flags == with_flag_at(@walker, grab, old @flags)
+  } else {
+    identical(self, old self)
+  }
+
+  claim identical(self, Survey { ..old self, flags: @flags, history: @history, carried: @carried })
+
+  grab = @carried else fail Refusal.hands_are_empty
+  (before, after) = (grab.before(@flags), grab.after(@flags))
+  if @walker == @site.gauge or before.last() == @walker or after.first() == @walker {
+    fail Refusal.cannot_set_down_here
+  }
+
+  reworked = before + [@walker] + after
+  if reworked != @flags { @history.push(replace(edit @flags, reworked)) }
+  @carried = none
+}
+
+spec fn with_flag_at(cell: Cell, grab: Grab, flags: [Cell]) -> [Cell] {
+  flags[..grab.place] + [cell] + flags[grab.place + 1..]
+}
+
+pub fn Survey.cancel_grab(edit self) {
+  claim identical(self, Survey { ..old self, carried: none })
+
+  @carried = none
+}
+
 // Takes back her latest change to the flags, from wherever she stands.
 pub fn Survey.undo(edit self) {
-  claim succeeds == (@outcome is none and (old @history).size > 0)
+  claim succeeds == ((old self).is_free_to_work() and (old @history).size > 0)
   claim if succeeds { @history + [@flags] == old @history } else { identical(self, old self) }
   claim identical(self, Survey { ..old self, flags: @flags, history: @history })
 
-  if @outcome is not none { fail Refusal.loop_is_closed }
+  if @reason_not_to_work() is some(refusal) { fail refusal }
   @flags = @history.pop() else fail Refusal.no_flag_planted
 }
 
@@ -179,7 +251,7 @@ pub fn Survey.pour(edit self) -> Cup {
 // Ties the rope back to the gauge, which brings the storm.
 pub fn Survey.close_loop(edit self) {
   claim succeeds
-    == (old @outcome is none and @walker == @site.gauge and @flags.size >= fewest_flags)
+    == ((old self).is_free_to_work() and @walker == @site.gauge and @flags.size >= fewest_flags)
   claim if succeeds { @outcome is not none } else { identical(self, old self) }
   claim identical(self, Survey { ..old self, outcome: @outcome })
 
@@ -188,7 +260,7 @@ pub fn Survey.close_loop(edit self) {
 }
 
 pub fn Survey.reason_not_to_close(self) -> Refusal? {
-  if @outcome is not none { return :loop_is_closed }
+  if @reason_not_to_work() is some(refusal) { return refusal }
   if @flags.size < fewest_flags { return :too_few_flags }
   if @walker != @site.gauge { :away_from_gauge } else { none }
 }

@@ -75,6 +75,10 @@ fn key_hints(app: App) -> Str {
     return "arrows walk  c cup  a answer  r retry  n next hills  v view  ? help  q quit"
   }
 
+  if app.survey.carried is not none {
+    return "arrows walk  g/f/Space set down  Esc cancel  c cup  v view  ? help  q quit"
+  }
+
   "arrows walk  f flag  u undo  c cup  Enter close loop  v view  ? help  q quit"
 }
 
@@ -90,7 +94,17 @@ fn handle_keys(edit app: App) {
     }
   }
 
-  if ui.is_pressed(:char('f')) or ui.is_pressed(:char(' ')) { app.plant_flag() }
+  if app.survey.carried is none {
+    if ui.is_pressed(:char('f')) or ui.is_pressed(:char(' ')) { app.plant_flag() }
+    if ui.is_pressed(:char('g')) { app.grab() }
+  } else {
+    for key in [Key.char('g'), :char('f'), :char(' ')] {
+      if ui.is_pressed(key) { app.set_down() }
+    }
+
+    if ui.is_pressed(:escape) { app.cancel_grab() }
+  }
+
   if ui.is_pressed(:char('d')) { app.remove_flag() }
   if ui.is_pressed(:char('u')) or ui.is_pressed(:backspace) { app.undo() }
   if ui.is_pressed(:char('c')) { app.pour() }

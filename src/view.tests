@@ -215,6 +215,11 @@ test "a key that's refused is explained, and costs her nothing" {
     ("jjfk", "d", "no flag here"),
     ("jfjfkfj", "d", "two in a row"),
     ("jflf7\r\x1b", "d", "loop is closed"),
+    ("jflf7\r\x1b", "g", "loop is closed"),
+    ("jfjj", "g", "nothing to grab"),
+    ("jfjfgk", " ", "can't stand on"),
+    ("jfjfg", "d", "First set it down"),
+    ("jfjfg", "\x7f", "First set it down"),
     ("cj".repeat(10), "c", "no cups left"),
     ("jfk", "\r", "at least two flags"),
     ("jfjf", "\r", "Walk back"),
@@ -659,7 +664,7 @@ test "while the storm runs, only Esc and q work" {
   var player = Player.new()
   player.close_rectangle()
   before = player.app
-  for key in "kjlh12346789f duc\r\x7fv?arn".chars {
+  for key in "kjlh12346789f gduc\r\x7fv?arn".chars {
     player.press("{key}")
     expect player.app == before
   }
@@ -1055,4 +1060,90 @@ test "her only flag can be removed, and undoing goes back through that to the st
   expect player.sees("Flags left 30") and player.sees("latest flag is back in the bundle")
   player.press("u")
   expect player.sees("haven't planted a flag")
+}
+
+test "a flag that's moved keeps its place, and costs no flag" {
+  var player = Player.with_flags(four_flags)
+  player.press_at(cell_at(25, 15), "g")
+  player.go_to(cell_at(22, 15))
+  expect player.sees("Flags left 26") and player.message().contains("to set it down")
+  player.press(each("g", "f", " "))
+  expect player.app.survey.flags == [four_flags[0], four_flags[1], cell_at(22, 15), four_flags[3]]
+  expect player.sees("Flags left 26") and not player.sees("set down")
+  player.finish()
+  expect player.score_line() == "180 correctly enclosed, 17 wrongly enclosed, 32 missed. Match: 78%"
+}
+
+fn Player.cells_marked(self, glyph: Str) -> Set<Cell> {
+  screen = @characters()
+  Set.of(grid.all_cells.filter(cell => halves(screen, cell).any(half => half.text == glyph)))
+}
+
+test "the ropes that are tied to a carried flag follow her, and no other loose end shows" {
+  var player = Player.with_flags([cell_at(20, 6), cell_at(20, 10), cell_at(16, 6), cell_at(16, 2)])
+  player.press(each("", "v"))
+  player.press_at(cell_at(20, 10), "g")
+  player.go_to(cell_at(18, 8))
+  expect player.cells_marked("○") == Set.of([cell_at(19, 7), cell_at(17, 7)])
+  expect player.cells_marked("●")
+    == Set.of([3, 4, 5].flat_map(y => [cell_at(16, y), cell_at(20, y)]))
+  expect player.flags_shown()
+    == Set.of([cell_at(20, 6), cell_at(18, 8), cell_at(16, 6), cell_at(16, 2)])
+
+  // Only one rope is tied to the last flag.
+  player.press("\x1b")
+  player.press_at(cell_at(16, 2), "g")
+  player.go_to(cell_at(14, 6))
+  expect player.cells_marked("○") == Set.of([cell_at(15, 6)])
+}
+
+test "a flag can't be set down on its neighbors or the gauge, and Esc puts it back" {
+  var player = Player.with_flags(four_flags)
+  gauge = cell_at(20, 2)
+  player.press_at(cell_at(10, 15), "g")
+  for cell in [cell_at(10, 5), cell_at(25, 15), gauge] {
+    player.press_at(cell, "g")
+    expect player.sees("can't stand on") and player.sees("g/f/Space set down")
+  }
+
+  carrying = player.app.survey
+  for key in ["\r", "u", "d"] {
+    player.press("jk{key}")
+    expect player.sees("First set it down") and player.app.survey == carrying
+  }
+
+  player.press("\x1b")
+  expect player.frame.text() == Player.with_flags(four_flags).frame.text()
+  for (cell, key, reason) in [
+    (gauge, "g", "nothing to grab"),
+    (cell_at(15, 10), "g", "nothing to grab"),
+    (cell_at(10, 12), "d", "no flag here"),
+  ] {
+    player.press_at(cell, key)
+    expect player.sees(reason)
+  }
+
+  player.press("u")
+  expect player.app.survey.flags == four_flags[..3]
+}
+
+test "a flag that's set down where it stood leaves nothing more to undo" {
+  var player = Player.with_flags(four_flags)
+  player.press_at(cell_at(10, 15), "gjkgu")
+  expect player.app.survey.flags == four_flags[..3]
+}
+
+test "cups, v, help and q work while she carries a flag, and the screen still says how to set it down" {
+  var player = Player.with_flags(four_flags)
+  player.press_at(cell_at(10, 15), "g")
+  player.press_at(cell_at(13, 14), "cv")
+  player.wait_for_water()
+  expect player.sees("Yes: that water") and player.sees("0 low  9 high")
+
+  // The keys that close the briefing don't reach the flag.
+  player.press("?")
+  player.press(each("\x1b", " "))
+  expect player.sees("g/f/Space set down  Esc cancel") and player.app.survey.flags == four_flags
+  player.press("q")
+  expect player.session.has_quit()
 }
