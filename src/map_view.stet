@@ -83,7 +83,7 @@ fn gear_marks(app: App) -> Layer {
   var layer = empty_layer
   if survey.outcome is none {
     mark_loose_rope(edit layer, survey.last_post(), survey.walker)
-    mark_area(edit layer, rope.along([survey.site.gauge] + flags), :rope)
+    mark_area(edit layer, rope.along(survey.posts()), :rope)
   } else {
     mark_area(edit layer, rope.around(survey.site.gauge, flags), :rope)
   }

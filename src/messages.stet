@@ -81,7 +81,8 @@ table explain(refusal: Refusal) -> Str {
   :no_flag_planted      => "You haven't planted a flag."
   :no_flag_here         => "There's no flag here to remove."
   :neighbors_would_meet => "Removing this flag would leave two in a row on one spot. Remove one of those first."
-  :nothing_to_grab      => "There's nothing to grab here. Stand on one of your flags."
+  :nothing_to_grab      => "There's nothing to grab here. Stand on a flag, or on rope that's laid (●)."
+  :gauge_is_fixed       => "The gauge can't be moved. Stand on a flag or on the rope to grab it."
   :hands_are_full       => "You're carrying a flag. First set it down with g, f or Space, or cancel with Esc."
   :hands_are_empty      => "You aren't carrying a flag."
   :cannot_set_down_here => "A flag can't stand on the gauge, or on the flag just before or after it. Walk on to set it down, or cancel with Esc."

@@ -81,6 +81,23 @@ pub fn along(posts: [Cell]) -> Area {
   rope
 }
 
+// The last of the stretches that lie on this cell, by the position of the post that it starts from.
+pub fn latest_stretch_over(posts: [Cell], cell: Cell) -> Size? {
+  claim if result is some(start) {
+    start + 1 < posts.size and stretch(posts[start], posts[start + 1]).has(cell)
+  }
+
+  claim every i in 1..posts.size {
+    if stretch(posts[i - 1], posts[i]).has(cell) { result is some(start) and i - 1 <= start }
+  }
+
+  for i in reverse 1..posts.size {
+    if stretch(posts[i - 1], posts[i]).has(cell) { return i - 1 }
+  }
+
+  none
+}
+
 // The cells under a closed loop, which runs from the gauge to each flag and back.
 pub fn around(gauge: Cell, flags: [Cell]) -> Area {
   claim result[gauge] and every flag in flags { result[flag] }

@@ -16,6 +16,7 @@ pub type Refusal =
   | no_flag_planted
   | no_flag_here
   | neighbors_would_meet
+  | gauge_is_fixed
   | nothing_to_grab
   | hands_are_full
   | hands_are_empty
@@ -30,13 +31,15 @@ pub data Cup { source: Cell, route: List<Cell>, reaches_gauge: Bool }
 // What the storm showed.
 pub data Outcome { enclosed: Area, catchment: Area, score: Score }
 
-// A flag in her hand, and its place in the loop's order.
-pub data Grab { place: Size }
+// A flag in her hand, and its place in the loop's order. A new one has come from the bundle.
+pub data Grab { place: Size, is_new: Bool }
 
 // The flags that come before the one in her hand, and those that come after it.
 pub fn Grab.before(self, flags: [Cell]) -> [Cell] { flags[..@place] }
 
-pub fn Grab.after(self, flags: [Cell]) -> [Cell] { flags[@place + 1..] }
+pub fn Grab.after(self, flags: [Cell]) -> [Cell] {
+  if @is_new { flags[@place..] } else { flags[@place + 1..] }
+}
 
 pub type Survey {
   pub readonly site: Site,
@@ -55,7 +58,9 @@ pub type Survey {
   claim every earlier in @history {
     earlier.size <= flags_in_bundle and is_plantable(@site.gauge, earlier)
   }
-  claim if @carried is some(grab) { @outcome is none and grab.place < @flags.size }
+  claim if @carried is some(grab) {
+    @outcome is none and grab.place < @flags.size + Int(grab.is_new) <= flags_in_bundle
+  }
   claim every cup in @cups { is_truthful(cup, @site) }
   claim if @outcome is some(outcome) { is_fair(outcome, @site, @flags) }
   // No move gives a cup back or swaps the hills, and once the loop is closed she can only walk.
@@ -85,12 +90,19 @@ spec fn is_fair(outcome: Outcome, site: Site, flags: [Cell]) -> Bool {
 
 pub fn Survey.new(take site: Site) -> Survey { Survey { walker: site.gauge, site } }
 
-pub fn Survey.flags_left(self) -> Int { flags_in_bundle - @flags.size }
+pub fn Survey.flags_left(self) -> Int {
+  claim result >= 0
+
+  flags_in_bundle - @flags.size - Int(@carried?.is_new == true)
+}
 
 pub fn Survey.cups_left(self) -> Int { cups_in_canteen - @cups.size }
 
 // Where the loose end of the rope is tied.
 pub fn Survey.last_post(self) -> Cell { @flags.last() else @site.gauge }
+
+// What the laid rope is tied to, in order.
+pub fn Survey.posts(self) -> List<Cell> { [@site.gauge] + @flags }
 
 pub fn Survey.has_tested(self, cell: Cell) -> Bool { @cups.any(cup => cup.source == cell) }
 
@@ -166,11 +178,22 @@ pub fn Survey.remove_flag(edit self) {
   _ = @flags.remove(place)
 }
 
-// Picks up the flag that she's standing on.
+// Picks up the flag that she's standing on, or else takes a new one to the rope under her.
 pub fn Survey.grab(edit self) {
-  claim succeeds == ((old self).is_free_to_work() and @flags.has(@walker))
+  claim succeeds
+    == ((old self).is_free_to_work()
+      and (@flags.has(@walker)
+        or (@walker != @site.gauge
+          and rope.is_strung_over(@posts(), @walker)
+          and @flags.size < flags_in_bundle)))
   claim if succeeds {
-    @carried is some(grab) and is_latest_on(@walker, @flags, grab.place)
+    @carried is some(grab)
+      and grab.is_new == not @flags.has(@walker)
+      and if grab.is_new {
+        rope.latest_stretch_over(@posts(), @walker) == grab.place
+      } else {
+        is_latest_on(@walker, @flags, grab.place)
+      }
   } else {
     identical(self, old self)
   }
@@ -178,7 +201,15 @@ pub fn Survey.grab(edit self) {
   claim identical(self, Survey { ..old self, carried: @carried })
 
   if @reason_not_to_work() is some(refusal) { fail refusal }
-  @carried = Grab { place: @flag_here() else fail Refusal.nothing_to_grab }
+  if @flag_here() is some(place) {
+    @carried = Grab { place, is_new: false }
+    return
+  }
+
+  if @walker == @site.gauge { fail Refusal.gauge_is_fixed }
+  place = rope.latest_stretch_over(@posts(), @walker) else fail Refusal.nothing_to_grab
+  if @flags_left() == 0 { fail Refusal.out_of_flags }
+  @carried = Grab { place, is_new: true }
 }
 
 // Plants the flag in her hand where she stands, in its own place in the loop's order.
@@ -206,7 +237,7 @@ pub fn Survey.set_down(edit self) {
 }
 
 spec fn with_flag_at(cell: Cell, grab: Grab, flags: [Cell]) -> [Cell] {
-  flags[..grab.place] + [cell] + flags[grab.place + 1..]
+  flags[..grab.place] + [cell] + flags[grab.place + Int(not grab.is_new)..]
 }
 
 pub fn Survey.cancel_grab(edit self) {

@@ -217,6 +217,8 @@ test "a key that's refused is explained, and costs her nothing" {
     ("jflf7\r\x1b", "d", "loop is closed"),
     ("jflf7\r\x1b", "g", "loop is closed"),
     ("jfjj", "g", "nothing to grab"),
+    ("jfkkf2", "g", "gauge can't be moved"),
+    ("jjfkgj", "f", "can't stand on"),
     ("jfjfgk", " ", "can't stand on"),
     ("jfjfg", "d", "First set it down"),
     ("jfjfg", "\x7f", "First set it down"),
@@ -1115,7 +1117,7 @@ test "a flag can't be set down on its neighbors or the gauge, and Esc puts it ba
   player.press("\x1b")
   expect player.frame.text() == Player.with_flags(four_flags).frame.text()
   for (cell, key, reason) in [
-    (gauge, "g", "nothing to grab"),
+    (gauge, "g", "gauge can't be moved"),
     (cell_at(15, 10), "g", "nothing to grab"),
     (cell_at(10, 12), "d", "no flag here"),
   ] {
@@ -1146,4 +1148,66 @@ test "cups, v, help and q work while she carries a flag, and the screen still sa
   expect player.sees("g/f/Space set down  Esc cancel") and player.app.survey.flags == four_flags
   player.press("q")
   expect player.session.has_quit()
+}
+
+// She adds a flag to the rope, moves another and removes a third.
+fn Player.after_reworking() -> Player {
+  var player = Player.with_flags(four_flags)
+  player.press_at(cell_at(10, 12), "g")
+  expect player.sees("Flags left 25")
+  player.press_at(cell_at(6, 12), "g")
+  player.press_at(cell_at(25, 15), "g")
+  player.press_at(cell_at(22, 15), "g")
+  player.press_at(cell_at(10, 15), "d")
+  player
+}
+
+test "a flag that's added to the rope goes between that stretch's ends" {
+  var player = Player.after_reworking()
+  expect player.app.survey.flags
+    == [cell_at(10, 5), cell_at(6, 12), cell_at(22, 15), cell_at(27, 4)]
+  expect player.sees("Flags left 26")
+  player.finish()
+  expect player.score_line() == "181 correctly enclosed, 19 wrongly enclosed, 31 missed. Match: 78%"
+}
+
+test "u takes back one change for each press, and never moves her or returns a cup" {
+  var player = Player.after_reworking()
+  player.press("c")
+  for (flags, words) in [
+    ([four_flags[0], cell_at(6, 12), four_flags[1], cell_at(22, 15), four_flags[3]][..], "removed"),
+    (four_flags[..1] + [cell_at(6, 12)] + four_flags[1..], "moved is back where it stood"),
+    (four_flags, "back in the bundle"),
+    (four_flags[..3], "back in the bundle"),
+  ] {
+    player.press("u")
+    expect player.app.survey.flags == flags and player.sees(words)
+    expect player.sees("Flags left {30 - flags.size}") and player.sees("Cups left  9")
+    expect player.app.survey.walker == cell_at(10, 15)
+  }
+}
+
+test "where two stretches cross, she grabs the later one" {
+  var player = Player.with_flags([cell_at(10, 5), cell_at(24, 15), cell_at(10, 15), cell_at(24, 5)])
+  player.press_at(cell_at(17, 10), "g")
+  player.press_at(cell_at(17, 13), "g")
+  expect player.app.survey.flags.size == 5 and player.app.survey.flags[3] == cell_at(17, 13)
+  player.finish()
+  expect player.score_line() == "109 correctly enclosed, 6 wrongly enclosed, 103 missed. Match: 50%"
+}
+
+test "with an empty bundle, she can move a flag but can't grab the rope" {
+  thirty = List.filled_by(30, i => four_flags[i % 2])
+  var player = Player.with_flags(thirty)
+  player.press_at(cell_at(10, 12), "g")
+  expect player.sees("bundle is empty")
+  player.press_at(cell_at(10, 15), "g")
+  player.press_at(cell_at(12, 15), "g")
+  expect player.app.survey.flags == thirty[..29] + [cell_at(12, 15)]
+
+  player.press("d")
+  player.press_at(cell_at(10, 12), "g")
+  expect player.sees("Flags left 0") and player.sees("set down")
+  player.press("\x1b")
+  expect player.sees("Flags left 1") and player.app.survey.flags == thirty[..29]
 }
