@@ -54,8 +54,8 @@ pub type App {
   claim every method { @palette == old @palette }
   // The answer is kept from her until her loop is closed.
   claim not @shows_answer or @survey.outcome is not none
-  // Only starting afresh, which has to wait until then too, gives a cup back or undoes a score.
-  claim every method except [try_again, next_hills] {
+  // Only a new try, which has to wait until then too, gives a cup back or undoes a score.
+  claim every method except [try_again, mend, next_hills] {
     (old @survey.cups).is_prefix_of(@survey.cups)
       and identical(@survey.site, old @survey.site)
       and (old @survey.outcome is none or @survey.outcome == old @survey.outcome)
@@ -215,6 +215,22 @@ pub fn App.try_again(edit self) {
   claim @is_retry
 
   self = App { ..App.new(@survey.site.seed, @palette), look: @look, is_retry: true }
+}
+
+pub fn App.mend(edit self) {
+  proved require @survey.outcome is not none
+  claim @is_retry and @survey.is_mending() and not @shows_answer
+  claim @survey.flags == old @survey.flags and @survey.history == old @survey.history
+  claim @survey.walker == old @survey.walker and @survey.cups.is_empty()
+  claim identical(@survey.site, old @survey.site)
+
+  self = App {
+    palette: @palette,
+    look: @look,
+    relief: @relief,
+    survey: @survey.reopened(),
+    is_retry: true,
+  }
 }
 
 // The hills go on in order, so a class that starts together stays together.

@@ -95,7 +95,16 @@ table Aside | keys: Str {
   refusal   | "f"
 }
 
-type Round { aside: Aside, goes_on: Bool }
+// How she starts her next try, and closes its loop. `any_loop` can be closed on any hills.
+const any_loop = "jflf7\r"
+
+table NextTry | keys: Text {
+  retry       | "r{any_loop}"
+  mend        | "m\r"
+  next_hills  | "n{any_loop}"
+}
+
+type Round { aside: Aside, next_try: NextTry }
 type Rounds = List<Round> where it.size <= 4
 
 test "a score is marked wherever it shows, just if she has seen those hills' storm before" (
@@ -108,13 +117,12 @@ test "a score is marked wherever it shows, just if she has seen those hills' sto
   run_as_written()
   Env.arguments = ["{first}"]
 
-  // This loop can be closed on any hills. With no last aside, she leaves during the storm.
-  any_loop = "jflf7\r"
+  // With no last aside, she leaves during the storm.
   var turns: List<Text> = ["\r{any_loop}"], hills = first, seen = Set<u32>()
   for round in rounds {
-    turns.append(["\x1b", "{round.aside.keys}{if round.goes_on { "n" } else { "r" }}{any_loop}"])
+    turns.append(["\x1b", "{round.aside.keys}{round.next_try.keys}"])
     seen.add(hills)
-    if round.goes_on { hills +%= 1 }
+    if round.next_try is :next_hills { hills +%= 1 }
   }
 
   if last is some(aside) { turns.append(["\x1b", aside.keys]) }
@@ -138,7 +146,7 @@ test "no score is printed for a loop that's open, or that she has left behind" {
   Stdin.after(1s, "\rjflf7")
   if each(true, false) {
     Stdin.after(2s, "\r")
-    Stdin.after(20s, "r")
+    Stdin.after(20s, each("r", "m"))
   }
 
   Stdin.after(30s, "q")

@@ -82,7 +82,10 @@ fn gear_marks(app: App) -> Layer {
   flags = if app.shows_answer { survey.site.answer } else { survey.flags }
   var layer = empty_layer
   if survey.outcome is none {
-    mark_loose_rope(edit layer, survey.last_post(), survey.walker)
+    if not survey.is_mending() {
+      mark_loose_rope(edit layer, survey.last_post(), survey.walker)
+    }
+
     mark_area(edit layer, rope.along(survey.posts()), :rope)
   } else {
     mark_area(edit layer, rope.around(survey.site.gauge, flags), :rope)
@@ -96,7 +99,9 @@ fn gear_marks(app: App) -> Layer {
 fn gear_while_carrying(survey: Survey, grab: Grab) -> Layer {
   gauge = survey.site.gauge
   before = [gauge] + grab.before(survey.flags)
-  after = grab.after(survey.flags)
+  var after = copy grab.after(survey.flags)
+  if survey.is_mending() { after.push(gauge) }
+
   var layer = empty_layer
   mark_loose_rope(edit layer, before[before.size - 1], survey.walker)
   if after.first() is some(post) { mark_loose_rope(edit layer, post, survey.walker) }

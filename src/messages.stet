@@ -25,6 +25,8 @@ pub fn current(app: App) -> Text {
 fn advice(survey: Survey) -> Str {
   if survey.carried is not none {
     "You're carrying a flag. Walk to where it belongs, and press g, f or Space to set it down. Esc cancels the grab."
+  } else if survey.is_mending() {
+    "Mend your loop: g grabs a flag or the rope, and d removes a flag. Then press Enter at the gauge to call a new storm."
   } else if survey.flags.is_empty() {
     "Fence in all the land whose rain runs past the gauge (G). Climb the slope beside it, and plant a flag wherever the ridge bends."
   } else if survey.reason_not_to_close() is none {

@@ -52,6 +52,8 @@ pub type Survey {
   // The cups that were poured before the loop was closed.
   pub readonly cups: List<Cup> = [],
   pub readonly outcome: Outcome? = none,
+  // What the last storm showed, if she has opened that loop again to mend it.
+  pub readonly last_storm: Outcome? = none,
 }
   claim @flags.size <= flags_in_bundle and @cups.size <= cups_in_canteen
   claim is_plantable(@site.gauge, @flags) and (@outcome is none or @flags.size >= fewest_flags)
@@ -90,6 +92,16 @@ spec fn is_fair(outcome: Outcome, site: Site, flags: [Cell]) -> Bool {
 
 pub fn Survey.new(take site: Site) -> Survey { Survey { walker: site.gauge, site } }
 
+// A new try at the same hills, with fresh cups, that starts from the loop that she closed.
+pub fn Survey.reopened(take self) -> Survey {
+  proved require @outcome is not none
+  claim identical(result, Survey { ..self, cups: [], outcome: none, last_storm: @outcome })
+
+  Survey { ..self, cups: [], outcome: none, last_storm: @outcome }
+}
+
+pub fn Survey.is_mending(self) -> Bool { @last_storm is not none and @outcome is none }
+
 pub fn Survey.flags_left(self) -> Int {
   claim result >= 0
 
@@ -101,8 +113,10 @@ pub fn Survey.cups_left(self) -> Int { cups_in_canteen - @cups.size }
 // Where the loose end of the rope is tied.
 pub fn Survey.last_post(self) -> Cell { @flags.last() else @site.gauge }
 
-// What the laid rope is tied to, in order.
-pub fn Survey.posts(self) -> List<Cell> { [@site.gauge] + @flags }
+// What the laid rope is tied to, in order, until the storm. While she mends, it has no loose end.
+pub fn Survey.posts(self) -> List<Cell> {
+  if @is_mending() { [@site.gauge] + @flags + [@site.gauge] } else { [@site.gauge] + @flags }
+}
 
 pub fn Survey.has_tested(self, cell: Cell) -> Bool { @cups.any(cup => cup.source == cell) }
 

@@ -118,6 +118,8 @@ fn handle_keys(edit app: App) {
       app.toggle_answer()
     } else if ui.is_pressed(:char('r')) {
       app.try_again()
+    } else if ui.is_pressed(:char('m')) {
+      app.mend()
     } else if ui.is_pressed(:char('n')) {
       app.next_hills()
     }

@@ -666,7 +666,7 @@ test "while the storm runs, only Esc and q work" {
   var player = Player.new()
   player.close_rectangle()
   before = player.app
-  for key in "kjlh12346789f gduc\r\x7fv?arn".chars {
+  for key in "kjlh12346789f gduc\r\x7fv?armn".chars {
     player.press("{key}")
     expect player.app == before
   }
@@ -873,7 +873,7 @@ test "before the storm, nothing gives the answer away or throws her loop away" {
   var player = Player.new()
   player.press("jfj")
   before = player.frame.text()
-  player.press("arn")
+  player.press("armn")
   expect player.frame.text() == before
 }
 
@@ -1210,4 +1210,66 @@ test "with an empty bundle, she can move a flag but can't grab the rope" {
   expect player.sees("Flags left 0") and player.sees("set down")
   player.press("\x1b")
   expect player.sees("Flags left 1") and player.app.survey.flags == thirty[..29]
+}
+
+// She has closed these flags on hills 1, and seen the storm.
+fn Player.scored(flags: [Cell]) -> Player {
+  var player = Player.with_flags(flags)
+  player.finish()
+  player
+}
+
+test "m keeps her place, her view and her own flags, and gives her fresh cups" {
+  var player = Player.with_flags(four_flags)
+  player.press("cjc")
+  player.finish()
+  player.press("av")
+  player.press_at(cell_at(25, 15), each("m", "cm"))
+  expect player.app.survey.walker == cell_at(25, 15) and player.sees("0 low  9 high")
+  expect player.flags_shown() == Set.of(four_flags) and player.sees("Cups left  10")
+  expect player.sees("Mend your loop") and not player.sees("Match")
+  expect ["Y", "N", "♦"].all(glyph => player.cells_marked(glyph).size == 0)
+
+  // Until the next storm, nothing shows the answer or starts again.
+  mending = player.app
+  player.press("armn")
+  expect player.app == mending
+}
+
+test "while she mends, the rope is laid back to the gauge, and f adds a last flag" {
+  var player = Player.scored(four_flags)
+  player.press("m")
+  player.go_to(cell_at(5, 18))
+  expect player.rope_shown() == rope.around(cell_at(20, 2), four_flags)
+  expect player.cells_marked("○").size == 0
+
+  player.press_at(cell_at(24, 1), "f")
+  expect player.app.survey.flags == four_flags + [cell_at(24, 1)]
+  expect player.rope_shown() == rope.around(cell_at(20, 2), player.app.survey.flags)
+
+  // The last flag is now tied to the gauge too.
+  player.press("g")
+  player.go_to(cell_at(24, 2))
+  expect [21, 22, 23].all(x => player.marks_on(cell_at(x, 2)).starts_with("○"))
+}
+
+test "she can grab the stretch back to the gauge, mend twice, and undo across a storm" {
+  var player = Player.scored(four_flags)
+  player.press("m")
+  player.press_at(cell_at(23, 3), "g")
+  player.press_at(cell_at(22, 5), "g")
+  expect player.app.survey.flags == four_flags + [cell_at(22, 5)]
+  player.finish()
+  expect player.score_line()
+    == "179 correctly enclosed, 28 wrongly enclosed, 33 missed. Match: 74% (retry)"
+
+  player.press("m")
+  player.press("u")
+  expect player.app.survey.flags == four_flags
+  player.finish()
+  (key, seed) = each(("r", u32(1)), ("n", 2))
+  player.press(key)
+  expect player.frame.text() == Player.new(seed).frame.text()
+  player.press("u")
+  expect player.sees("haven't planted a flag")
 }
