@@ -28,7 +28,7 @@ None.
 - A rope may cross itself. All the land that it fences in is enclosed.
 - `g` takes a flag before rope, and the latest in the loop's order of several on one cell. It's refused on the gauge and on bare ground, and the loose end that trails her isn't laid rope.
 - A grabbed flag keeps its place in the order. Grabbed rope takes a flag from the bundle at once, which goes between that stretch's ends, and an empty bundle refuses it.
-- A carried flag shows beside her, and the ropes that are tied to it follow her as loose ones. No other loose end shows, and the key row says how to set it down.
+- A carried flag shows beside her, unless water or a storm's mark is there, and the ropes that are tied to it follow her as loose ones. No other loose end shows, and the key row says how to set it down.
 - It can't be set down on the gauge, or on the cell of the flag just before or after it, and she then keeps carrying it. `u`, `d` and Enter are refused while she does.
 - `d` takes the latest flag on her cell, and the rope joins its neighbors. It's refused where there's none, or if it would leave two in a row on one cell.
 - Undoing goes all the way back to the start, and never moves her or returns a cup. A cancelled grab, or a standing flag that's set down where it stood, is no change.

@@ -54,6 +54,8 @@ pub type App {
   claim every method { @palette == old @palette }
   // The answer is kept from her until her loop is closed.
   claim not @shows_answer or @survey.outcome is not none
+  // So are a storm's marks, on a first try.
+  claim @is_retry or @survey.last_storm is none
   // Only a new try, which has to wait until then too, gives a cup back or undoes a score.
   claim every method except [try_again, mend, next_hills] {
     (old @survey.cups).is_prefix_of(@survey.cups)
@@ -264,7 +266,7 @@ pub fn App.verdict(self, cell: Cell) -> Verdict? {
 
   outcome = try @survey.outcome
   if @storm is some(storm) and not storm.is_decided(cell) { return none }
-  score.verdict(outcome.enclosed[cell], outcome.catchment[cell])
+  outcome.verdict(cell)
 }
 
 pub fn App.is_animating(self) -> Bool { @pouring is not none or @storm is not none }

@@ -261,13 +261,26 @@ test "with 256 colors, the valley is green and the summits have no pink rims" {
   }
 }
 
+// On hills 1, this plants (10,5), (10,15), (25,15) and (27,4).
+const four_flags: Text = "111hhhhhhhf{"j".repeat(10)}f{"l".repeat(15)}f99{"k".repeat(9)}f"
+
 test "a loop that was reworked before the storm is printed as a first try" {
   run_as_written()
   Env.arguments = ["1"]
-  four_flags = "111hhhhhhhf{"j".repeat(10)}f{"l".repeat(15)}f99{"k".repeat(9)}f"
   type_slowly(["\r{four_flags}11{"j".repeat(9)}ghhhf77{"k".repeat(11)}\r", "q"])
   expect main() == 0
   expect Stdout.out.ends_with(
     "Hills 1: 180 correctly enclosed, 17 wrongly enclosed, 32 missed. Match: 78%\n"
+  )
+}
+
+test "a loop that was mended after the storm is printed as a retry" {
+  run_as_written()
+  Env.arguments = ["1"]
+  mending = "a33333{"j".repeat(8)}mghhhhhhf9{"k".repeat(12)}\r"
+  type_slowly(["\r{four_flags}77hhhhh\r", mending, "q"])
+  expect main() == 0
+  expect Stdout.out.ends_with(
+    "Hills 1: 170 correctly enclosed, 9 wrongly enclosed, 42 missed. Match: 76% (retry)\n"
   )
 }

@@ -123,7 +123,7 @@ fn mark_posts(edit layer: Layer, gauge: Cell, posts: [Cell]) {
 }
 
 // Each cup leaves a trail, and its answer where it was poured. A running cup has no answer yet. The
-// storm washes those away, and marks her mistakes.
+// storm washes those away, and marks her mistakes. While she mends, new cups cover those marks.
 fn water_marks(app: App) -> Layer {
   var layer = empty_layer
   if app.storm is some(storm) {
@@ -135,6 +135,11 @@ fn water_marks(app: App) -> Layer {
     if app.verdict(cell) is some(verdict) and marks.for_verdict(verdict) is some(mark) {
       layer[cell] = mark
     }
+  }
+
+  if app.survey.unmended() is some(mistakes) {
+    mark_area(edit layer, mistakes.wrong, :still_wrong)
+    mark_area(edit layer, mistakes.missed, :still_missed)
   }
 
   finished = app.finished_cups()

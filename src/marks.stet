@@ -18,6 +18,8 @@ pub table Mark | glyph: Str | ink: Paint    | badge: Paint? | plain_ink: tui.Col
   runoff       | "•"        | trail_ink     | none          | :cyan
   wrong        | "x"        | hex(0x2b0000) | none          | :red
   missed       | "+"        | hex(0x2b1800) | none          | :yellow
+  still_wrong  | "x"        | paint.black   | none          | :red
+  still_missed | "+"        | paint.black   | none          | :yellow
   to_north     | "↑"        | trail_ink     | none          | :cyan
   to_east      | "→"        | trail_ink     | none          | :cyan
   to_south     | "↓"        | trail_ink     | none          | :cyan
@@ -43,13 +45,25 @@ pub table trail(dx: Int, dy: Int) -> Mark {
 
 // A mark with no badge lets the ground show behind it, and turns pale where that's dark.
 pub fn Mark.style(self, ground: Paint) -> Style {
-  ink = if @badge is none and ground.is_dark() { @ink.mix(paint.white, 0.85) } else { @ink }
+  ink = if self is :still_wrong | :still_missed {
+    // These have no stain under them, and have to stand out from any land or water.
+    ground.clearest_ink()
+  } else if @badge is none and ground.is_dark() {
+    @ink.mix(paint.white, 0.85)
+  } else {
+    @ink
+  }
+
   Style { color: ink.color(), background: (@badge else ground).color(), bold: true }
 }
 
 // For the map of digits, which keeps to the terminal's own colors.
 pub fn Mark.plain_style(self) -> Style {
-  Style { color: @plain_ink, bold: true, reverse: @badge is not none or self is :wrong | :missed }
+  Style {
+    color: @plain_ink,
+    bold: true,
+    reverse: @badge is not none or self is :wrong | :missed | :still_wrong | :still_missed,
+  }
 }
 
 // The storm's color for a cell, which lets some of the relief show through.

@@ -25,6 +25,11 @@ pub fn show(app: App) {
   ui.label("")
   if app.final_score() is some(score) { score_card(app.look, score, app.is_retry) }
   ui.spacer()
+  if app.survey.is_mending() {
+    legend(app.look, :still_wrong, "still wrong")
+    legend(app.look, :still_missed, "still missed")
+  }
+
   legend(app.look, :walker, "you")
   legend(app.look, :gauge, "gauge")
   legend(app.look, :flag, "flag")

@@ -1,7 +1,7 @@
 // The rules of the exercise. This module knows nothing about the screen.
 import ./grid { Area, Cell, Direction, cell_count }
 import ./rope
-import ./score { Score }
+import ./score { Score, Verdict }
 import ./site { Site, catchment_of, fewest_flags, flags_in_bundle, is_plantable }
 
 part proofs/survey
@@ -30,6 +30,13 @@ pub data Cup { source: Cell, route: List<Cell>, reaches_gauge: Bool }
 
 // What the storm showed.
 pub data Outcome { enclosed: Area, catchment: Area, score: Score }
+
+pub fn Outcome.verdict(self, cell: Cell) -> Verdict {
+  score.verdict(@enclosed[cell], @catchment[cell])
+}
+
+// Land that a loop encloses and shouldn't, and land that it should enclose and doesn't.
+pub data Mistakes { wrong: Area, missed: Area }
 
 // A flag in her hand, and its place in the loop's order. A new one has come from the bundle.
 pub data Grab { place: Size, is_new: Bool }
@@ -65,6 +72,7 @@ pub type Survey {
   }
   claim every cup in @cups { is_truthful(cup, @site) }
   claim if @outcome is some(outcome) { is_fair(outcome, @site, @flags) }
+  claim if @last_storm is some(last) { last.catchment == catchment_of(@site.drainage, @site.gauge) }
   // No move gives a cup back or swaps the hills, and once the loop is closed she can only walk.
   claim every method {
     (old @cups).is_prefix_of(@cups) and identical(@site, old @site)
@@ -72,6 +80,7 @@ pub type Survey {
   claim every method {
     old @outcome is none or identical(self, Survey { ..old self, walker: @walker })
   }
+  claim every method { @last_storm == old @last_storm }
   // Each change to her flags leaves one step to undo, and nothing else does.
   claim every method except [undo] {
     @history == if @flags == old @flags { old @history } else { old @history + [old @flags] }
@@ -308,6 +317,38 @@ pub fn Survey.reason_not_to_close(self) -> Refusal? {
   if @reason_not_to_work() is some(refusal) { return refusal }
   if @flags.size < fewest_flags { return :too_few_flags }
   if @walker != @site.gauge { :away_from_gauge } else { none }
+}
+
+// While she mends, the last storm's mistakes that her loop would still make if it were closed now.
+// New ones are left out, or she could find the catchment's edge by trying flags.
+pub fn Survey.unmended(self) -> Mistakes? {
+  claim (result is not none) == @is_mending()
+  spec loop_now = rope.enclosure(rope.around(@site.gauge, @flags))
+  claim if result is some(marked) and @last_storm is some(last) {
+    every cell in 0..cell_count {
+      marked.wrong[cell] == (last.enclosed[cell] and not last.catchment[cell] and loop_now[cell])
+        and marked.missed[cell]
+          == (last.catchment[cell] and not last.enclosed[cell] and not loop_now[cell])
+    }
+  }
+
+  // A mark never contradicts a cup, or sends her to mend what's right.
+  claim if result is some(marked) {
+    every cell in 0..cell_count {
+      if marked.wrong[cell] or marked.missed[cell] {
+        marked.missed[cell] == @site.drainage.route(cell).has(@site.gauge)
+          and marked.wrong[cell] == loop_now[cell]
+      }
+    }
+  }
+
+  if @outcome is not none { return none }
+  last = try @last_storm
+  enclosed = rope.enclosure(rope.around(@site.gauge, @flags))
+  Mistakes {
+    wrong: grid.area_where(cell => last.verdict(cell) is :wrong and enclosed[cell]),
+    missed: grid.area_where(cell => last.verdict(cell) is :missed and not enclosed[cell]),
+  }
 }
 
 // Rains on every cell, and judges the loop by where the rain goes.

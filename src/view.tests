@@ -1,4 +1,5 @@
 // A Session runs the view with no terminal.
+import arrays
 import colors { ColorSupport }
 import ./fieldwork { channels, terrain }
 import ./grid { Cell, cell_at }
@@ -1226,6 +1227,9 @@ test "m keeps her place, her view and her own flags, and gives her fresh cups" {
   player.press("av")
   player.press_at(cell_at(25, 15), each("m", "cm"))
   expect player.app.survey.walker == cell_at(25, 15) and player.sees("0 low  9 high")
+
+  // She and an x fill that cell, so she steps off its flag to see it.
+  player.press("j")
   expect player.flags_shown() == Set.of(four_flags) and player.sees("Cups left  10")
   expect player.sees("Mend your loop") and not player.sees("Match")
   expect ["Y", "N", "♦"].all(glyph => player.cells_marked(glyph).size == 0)
@@ -1272,4 +1276,119 @@ test "she can grab the stretch back to the gauge, mend twice, and undo across a 
   expect player.frame.text() == Player.new(seed).frame.text()
   player.press("u")
   expect player.sees("haven't planted a flag")
+}
+
+// How many cells are marked x, and how many +.
+fn Player.mistakes_shown(self) -> (Int, Int) { (@cells_marked("x").size, @cells_marked("+").size) }
+
+test "the last storm's marks stay until she mends them, and new mistakes go unmarked" {
+  var player = Player.scored(four_flags)
+  player.press(each("a", "av"))
+  player.press_at(cell_at(25, 15), "m")
+  expect player.mistakes_shown() == (35, 32) and player.marks_on(cell_at(24, 12)).contains("x")
+  expect player.sees("x still wrong") and player.sees("+ still missed")
+
+  player.press("g")
+  player.go_to(cell_at(19, 15))
+  expect player.mistakes_shown() == (35, 32)
+  player.press("g")
+  expect player.mistakes_shown() == (9, 32) and not player.marks_on(cell_at(24, 12)).contains("x")
+  expect not player.marks_on(cell_at(21, 14)).contains("+")
+
+  player.press("u")
+  expect player.mistakes_shown() == (35, 32)
+  player.press_at(cell_at(25, 15), "g")
+  player.press_at(cell_at(19, 15), "g")
+  player.finish()
+  expect player.mistakes_shown() == (9, 42) and player.marks_on(cell_at(21, 14)).contains("+")
+  expect player.score_line()
+    == "170 correctly enclosed, 9 wrongly enclosed, 42 missed. Match: 76% (retry)"
+}
+
+test "a second mending has the second storm's marks" {
+  var player = Player.scored(four_flags)
+  player.press("m")
+  player.press_at(cell_at(23, 3), "g")
+  player.press_at(cell_at(22, 5), "g")
+  expect player.mistakes_shown() == (28, 32)
+  player.finish()
+  player.press("m")
+  expect player.mistakes_shown() == (28, 33)
+
+  // The next storm starts with none.
+  player.press("\r")
+  expect player.mistakes_shown() == (0, 0)
+}
+
+test "a cup's trail and letter cover the last storm's marks" {
+  var player = Player.scored(four_flags)
+  player.press("m")
+  marked = player.cells_marked("x")
+  player.press_at(cell_at(24, 12), "c")
+  player.wait_for_water()
+  route = player.app.survey.cups[0].route
+  expect player.marks_on(route[0]) == "@N" and marked.has(route[1])
+  expect player.cells_marked("x") == marked.difference(Set.of(route[..route.size - 1]))
+}
+
+// WCAG's ratio, where 4.5 is enough for small text.
+fn contrast(style: tui.Style) -> F64 {
+  [one, other] = arrays.map([style.color, style.background], color => {
+    [red, green, blue] =
+      arrays.map(channels(color), value => colors.srgb_to_linear(F64(value) / 255.0))
+    0.2126 * red + 0.7152 * green + 0.0722 * blue + 0.05
+  })
+
+  max(one / other, other / one)
+}
+
+test "while she mends, the hills have their ordinary colors, and each mark is easy to read" (
+  seed: u32,
+  has_few_colors: Bool,
+) {
+  set_time_limit(120s)
+  var player = Player.new(seed, palette: if has_few_colors { :ansi256 } else { :true_color })
+  if has_few_colors { player.round_colors() }
+  bare = player.characters()
+
+  // One loop misses most of the catchment, and the other takes in all the rest of the map.
+  corners: List<Cell> = [0, cell_at(30, 0), cell_at(30, 20), cell_at(0, 20), 0]
+  player.walk_loop(corners[..each(2, 5)])
+  player.finish()
+  player.press("m")
+  if has_few_colors { player.round_colors() }
+  screen = player.characters()
+  var marks = 0
+  for cell in grid.all_cells {
+    for side, half in halves(screen, cell) {
+      if half.text == "▀" { expect half == halves(bare, cell)[side] }
+      if half.text is "x" | "+" {
+        expect contrast(half.style) >= 4.5 and terrain(half.style.background) is not :pink | :gray
+        marks += 1
+      }
+    }
+  }
+
+  expect marks > 100
+}
+
+test "on the map of digits, she mends with the storm's marks on ordinary digits" {
+  var player = Player.new(palette: each(ColorSupport.ansi16, :no_color))
+  bare = player.characters()
+  player.walk_loop(four_flags)
+  player.finish()
+  stormy = player.characters()
+  player.press("m")
+  screen = player.characters()
+  for cell in grid.all_cells {
+    for side, half in halves(screen, cell) {
+      if half.text is "x" | "+" {
+        expect half == halves(stormy, cell)[side] and half.style.reverse
+      } else if half.text is not "@" | "G" | "⚑" | "●" {
+        expect half == halves(bare, cell)[side]
+      }
+    }
+  }
+
+  expect player.mistakes_shown() == (35, 32)
 }
