@@ -1,5 +1,6 @@
 // The state of the interface, and what the learner can do to it.
 import colors { ColorSupport }
+import ./briefing
 import ./grid { Cell, Direction }
 import ./relief { Relief }
 import ./rope
@@ -41,7 +42,8 @@ pub type App {
   // This is none again once the storm has passed.
   pub readonly storm: Storm? = none,
   pub readonly shows_answer: Bool = false,
-  pub shows_briefing: Bool = false,
+  // The page of the briefing that she's reading.
+  pub briefing: briefing.Page? = none,
 }
   // Whatever water she's shown, or told about, runs by these hills' own routes.
   claim if @pouring is some(pouring) {

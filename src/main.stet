@@ -41,7 +41,7 @@ fn run_on_screen(edit app: App) -> ui.Ending {
 fn main() -> u8 {
   options = cli.read<Options>("watershed") catch e { return cli.report(e) }
   var app = App.new(options.hills else u32(Random.below(random_hills)), terminal.palette(:output))
-  app.shows_briefing = true
+  app.briefing = :rules
   ending = run_on_screen(edit app) catch e {
     return io.report(1, "watershed: can't use the terminal: {e}")
   }

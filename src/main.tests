@@ -12,10 +12,13 @@ with Env = FakeEnv.new(),
   Stdout, Console = FakeStdout.new(),
   Terminal = FakeTerminal.new()
 
+// Enter goes on from each of its two pages.
+const briefing = "\r\r"
+
 test "q quits, and the terminal is put back" {
   // If the q were lost, the program would rightly keep running.
   run_as_written()
-  Stdin.after(1s, "\rk")
+  Stdin.after(1s, "{briefing}k")
   Stdin.after(2s, "q")
   expect main() == 0 and Terminal.mode is :normal
   expect Stdout.out.contains("Hills")
@@ -42,7 +45,7 @@ test "it says so if there's no terminal" {
 test "the score is left on the terminal" {
   run_as_written()
   Env.arguments = ["1"]
-  Stdin.after(1s, "\rjflf7\r")
+  Stdin.after(1s, "{briefing}jflf7\r")
   Stdin.after(20s, "q")
   expect main() == 0
   expect Stdout.out.contains(
@@ -71,7 +74,7 @@ test "a retry's score says so, under the map and as printed" {
   Env.arguments = ["1"]
   (retry, mark) =
     each(("", ""), ("r{loop_on_hills_1}", " (retry)"), ("ar{loop_on_hills_1}", " (retry)"))
-  type_slowly(["\r{loop_on_hills_1}", retry, "q"])
+  type_slowly(["{briefing}{loop_on_hills_1}", retry, "q"])
   score = "11 correctly enclosed, 1 wrongly enclosed, 201 missed. Match: 5%{mark}"
   expect main() == 0 and Stdout.out.ends_with("Hills 1: {score}\n")
   expect last_screen().text().lines()[21].trim_end() == score
@@ -80,7 +83,7 @@ test "a retry's score says so, under the map and as printed" {
 test "the hills after a retry are a first try" {
   run_as_written()
   Env.arguments = ["1"]
-  type_slowly(["\r{loop_on_hills_1}", "r{loop_on_hills_1}", "n{loop_on_hills_2}", "q"])
+  type_slowly(["{briefing}{loop_on_hills_1}", "r{loop_on_hills_1}", "n{loop_on_hills_2}", "q"])
   expect main() == 0 and not last_screen().text().contains("(retry)")
   expect Stdout.out.ends_with(
     "Hills 2: 21 correctly enclosed, 0 wrongly enclosed, 152 missed. Match: 12%\n"
@@ -118,7 +121,7 @@ test "a score is marked wherever it shows, just if she has seen those hills' sto
   Env.arguments = ["{first}"]
 
   // With no last aside, she leaves during the storm.
-  var turns: List<Text> = ["\r{any_loop}"], hills = first, seen = Set<u32>()
+  var turns: List<Text> = ["{briefing}{any_loop}"], hills = first, seen = Set<u32>()
   for round in rounds {
     turns.append(["\x1b", "{round.aside.keys}{round.next_try.keys}"])
     seen.add(hills)
@@ -143,7 +146,7 @@ test "a score is marked wherever it shows, just if she has seen those hills' sto
 test "no score is printed for a loop that's open, or that she has left behind" {
   run_as_written()
   Env.arguments = ["1"]
-  Stdin.after(1s, "\rjflf7")
+  Stdin.after(1s, "{briefing}jflf7")
   if each(true, false) {
     Stdin.after(2s, "\r")
     Stdin.after(20s, each("r", "m"))
@@ -156,7 +159,7 @@ test "no score is printed for a loop that's open, or that she has left behind" {
 test "random hills have a number below 10000" {
   run_as_written()
   Random.below.answer_next(9999)
-  Stdin.after(1s, "\r")
+  Stdin.after(1s, briefing)
   Stdin.after(2s, "q")
   expect main() == 0 and Stdout.out.contains("9999")
   expect Random.below.calls.map(call => call.args.n) == [10_000]
@@ -186,7 +189,7 @@ test "on a terminal with few colors, v is refused and the digits stay" {
   Env.vars["TERM"] = term
   if no_color { Env.vars["NO_COLOR"] = "1" }
   (loop_keys, restart) = each(("", ""), (loop_on_hills_1, "r"), (loop_on_hills_1, "n"))
-  type_slowly(["\r{loop_keys}", "{restart}v", "q"])
+  type_slowly(["{briefing}{loop_keys}", "{restart}v", "q"])
   expect main() == 0 and not Stdout.out.contains("▀")
   lines = last_screen().text().lines()
   expect lines[21].trim_end() == no_shading and lines[20].contains("0 low  9 high")
@@ -196,7 +199,7 @@ test "with 256 colors, v gives digits, and v again gives shaded hills" {
   run_as_written()
   Env.vars["TERM"] = "xterm-256color"
   keys = each("v", "vv")
-  type_slowly(["\r{keys}", "q"])
+  type_slowly(["{briefing}{keys}", "q"])
   expect main() == 0 and not Stdout.out.contains("too few colors")
   screen = last_screen().text()
   expect screen.contains("▀") == (keys == "vv")
@@ -232,7 +235,7 @@ test "whatever she presses, hills are never shaded without the colors for it" (
   Env.vars["TERM"] = kind.term
   if kind.variable is some(name) { Env.vars[name] = "truecolor" }
   has_colors = kind.has_colors
-  turns = ["\r"] + actions.map(action => action.keys) + ["v", "q"]
+  turns = [briefing] + actions.map(action => action.keys) + ["v", "q"]
   for i, keys in turns { Stdin.after(1s + 100ms * i, keys) }
   expect main() == 0 and Stdout.out.contains("▀") == has_colors
 
@@ -247,7 +250,7 @@ test "with 256 colors, the valley is green and the summits have no pink rims" {
   run_as_written()
   Env.arguments = ["1"]
   Env.vars["TERM"] = "xterm-256color"
-  type_slowly(["\r", "q"])
+  type_slowly([briefing, "q"])
   expect main() == 0
 
   (x, y, allowed) = each(
@@ -267,7 +270,7 @@ const four_flags: Text = "111hhhhhhhf{"j".repeat(10)}f{"l".repeat(15)}f99{"k".re
 test "a loop that was reworked before the storm is printed as a first try" {
   run_as_written()
   Env.arguments = ["1"]
-  type_slowly(["\r{four_flags}11{"j".repeat(9)}ghhhf77{"k".repeat(11)}\r", "q"])
+  type_slowly(["{briefing}{four_flags}11{"j".repeat(9)}ghhhf77{"k".repeat(11)}\r", "q"])
   expect main() == 0
   expect Stdout.out.ends_with(
     "Hills 1: 180 correctly enclosed, 17 wrongly enclosed, 32 missed. Match: 78%\n"
@@ -278,7 +281,7 @@ test "a loop that was mended after the storm is printed as a retry" {
   run_as_written()
   Env.arguments = ["1"]
   mending = "a33333{"j".repeat(8)}mghhhhhhf9{"k".repeat(12)}\r"
-  type_slowly(["\r{four_flags}77hhhhh\r", mending, "q"])
+  type_slowly(["{briefing}{four_flags}77hhhhh\r", mending, "q"])
   expect main() == 0
   expect Stdout.out.ends_with(
     "Hills 1: 170 correctly enclosed, 9 wrongly enclosed, 42 missed. Match: 76% (retry)\n"

@@ -1,6 +1,6 @@
 // The screen's layout, and what each key does.
 import extra/term_ui as ui
-import extra/tui { Key, Style }
+import extra/tui { Key, Run, Style }
 import ./app { App }
 import ./briefing
 import ./grid { Direction }
@@ -37,7 +37,7 @@ pub fn show(edit app: App) {
       ui.column(height: :fill, padding: margins, () => field(app))
       handle_keys(edit app)
       if app.is_animating() and ui.every("water", water_pace) { app.tick() }
-      if app.shows_briefing { briefing_dialog(edit app) }
+      if app.briefing is some(page) { briefing_dialog(edit app, page) }
     }
   })
 
@@ -54,32 +54,48 @@ fn field(app: App) {
     color: if app.is_refused() { :yellow } else { :usual },
   }))
 
-  ui.label(key_hints(app), style: Style { dim: true })
+  key_row(key_hints(app))
 }
 
 // A dialog takes every key, so it has to handle q itself.
-fn briefing_dialog(edit app: App) {
-  ui.dialog("briefing", "Walk the Watershed", width: :fixed(74), () => {
-    briefing.show()
-    for key in [Key.enter, :escape, :char(' '), :char('?')] {
-      if ui.is_pressed(key) { app.shows_briefing = false }
-    }
-
+fn briefing_dialog(edit app: App, page: briefing.Page) {
+  ui.dialog("briefing", page.title, width: :fixed(74), () => {
+    briefing.show(page)
+    if ui.is_pressed(:enter) or ui.is_pressed(:char(' ')) { app.briefing = page.next() }
+    if ui.is_pressed(:escape) or ui.is_pressed(:char('?')) { app.briefing = none }
     if ui.is_pressed(:char('q')) { ui.quit() }
   })
 }
 
-fn key_hints(app: App) -> Str {
-  if app.storm is not none { return "Esc skip the storm  q quit" }
-  if app.survey.outcome is not none {
-    return "arrows walk  c cup  a answer  r retry  n next hills  v view  ? help  q quit"
+// A key, and what it does.
+type Hint = (Text, Text)
+
+fn key_hints(app: App) -> List<Hint> {
+  if app.storm is not none { return [("Esc", "skip the storm"), ("q", "quit")] }
+
+  actions: List<Hint> = if app.survey.outcome is not none {
+    [("c", "cup"), ("a", "answer"), ("m", "mend"), ("r", "retry"), ("n", "next hills")]
+  } else if app.survey.carried is not none {
+    [("g/f/Space", "set down"), ("Esc", "cancel"), ("c", "cup")]
+  } else {
+    [("f", "flag"), ("g", "grab"), ("d", "remove"), ("u", "undo"), ("c", "cup"), ("Enter", "close")]
   }
 
-  if app.survey.carried is not none {
-    return "arrows walk  g/f/Space set down  Esc cancel  c cup  v view  ? help  q quit"
+  [("arrows", "walk")] + actions + [("v", "view"), ("?", "help"), ("q", "quit")]
+}
+
+// The longest row only has room for one space between hints, so their keys are set apart in bold.
+fn key_row(hints: [Hint]) {
+  spaced_width = hints.sum(((key, meaning)) => key.size + 1 + meaning.size) + 2 * (hints.size - 1)
+  gap = if spaced_width <= screen_columns { "  " } else { " " }
+  var runs = List<Run>()
+  for i, (key, meaning) in hints {
+    if i > 0 { runs.push(Run { text: gap }) }
+    runs.push(Run { text: key, style: Style { bold: true } })
+    runs.push(Run { text: " {meaning}", style: Style { dim: true } })
   }
 
-  "arrows walk  f flag  u undo  c cup  Enter close loop  v view  ? help  q quit"
+  ui.styled_text(runs)
 }
 
 fn handle_keys(edit app: App) {
@@ -110,7 +126,7 @@ fn handle_keys(edit app: App) {
   if ui.is_pressed(:char('c')) { app.pour() }
   if ui.is_pressed(:enter) { app.close_loop() }
   if ui.is_pressed(:char('v')) { app.toggle_look() }
-  if ui.is_pressed(:char('?')) { app.shows_briefing = true }
+  if ui.is_pressed(:char('?')) { app.briefing = :rules }
 
   // These wait for the score, so that a stray key can't spoil a loop or throw it away.
   if app.survey.outcome is not none {

@@ -901,7 +901,7 @@ test "the briefing fits, holds her still, and closes without closing her loop" {
   expect player.sees("A catchment is")
     and player.sees("Press Enter to go on")
     and not player.sees("…")
-  player.press(each("\r", " ", "?", "\x1b"))
+  player.press(each("\r\r", "  ", "?", "\x1b", "\rjfgd\r", "\r?", "\r\x1b"))
   expect player.frame.text() == before
 }
 
@@ -918,7 +918,16 @@ fn Player.briefing(self) -> Text {
 
 test "the briefing gives the rules for diagonals and ties, and all the rest, in 80 by 24" {
   var player = Player.new()
-  player.press("?")
+  var pages = ""
+  for key in ["?", "\r"] {
+    player.press(key)
+    pages.add(player.briefing())
+    expect player.briefing().ends_with("Press Enter to go on.")
+
+    // The box is whole, and leaves the row of keys below it in view.
+    expect player.sees("╭") and player.sees("╯") and not player.sees("…") and player.sees("q quit")
+  }
+
   for words in [
     "A catchment is all the land whose rain drains to one point.",
     "The ground under the rope counts as inside.",
@@ -931,18 +940,34 @@ test "the briefing gives the rules for diagonals and ties, and all the rest, in 
     "the first of N, E, S, W, NE, SE, SW, NW.",
     "arrows walk, as do h j k l; 7 9 1 3 go diagonally",
     "f or Space plant one of your 30 flags",
-    "u or Backspace pull up your latest flag",
+    "g grab the flag that you stand on, and carry it, or grab laid rope",
+    "g, f or Space set down the flag that you're carrying",
+    "Esc cancel the grab",
+    "d remove the flag that you stand on",
+    "u or Backspace undo your latest planting, move, addition or removal",
+    "m after the storm, mend your loop as a retry",
     "c pour one of your 10 test cups where you stand",
     "Enter back at the gauge, close the loop and call the storm",
     "v switch between shaded hills and height digits",
     "? read this again",
-    "Press Enter to go on.",
   ] {
-    expect player.briefing().contains(words)
+    expect pages.contains(words)
   }
+}
 
-  // The box is whole, and leaves the row of keys below it in view.
-  expect player.sees("╭") and player.sees("╯") and not player.sees("…") and player.sees("q quit")
+test "the key row gives each key that she can use, in 80 columns" {
+  working = "arrows walk f flag g grab d remove u undo c cup Enter close v view ? help q quit"
+  var player = Player.new()
+  for (keys, row) in [
+    ("", working),
+    ("jflfg", "arrows walk  g/f/Space set down  Esc cancel  c cup  v view  ? help  q quit"),
+    ("g7\r", "Esc skip the storm  q quit"),
+    ("\x1b", "arrows walk c cup a answer m mend r retry n next hills v view ? help q quit"),
+    ("m", working),
+  ] {
+    player.press(keys)
+    expect player.frame.text().lines()[23].trim_end() == row
+  }
 }
 
 // She only knows the rules that she finds in the briefing. They have to leave her one way to pick.
@@ -974,7 +999,7 @@ test "a learner who follows the briefing can tell where any cell drains" (seed: 
 
 test "q quits from the briefing" {
   var player = Player.new()
-  player.press("?q")
+  player.press(each("?q", "?\rq"))
   expect player.session.has_quit()
 }
 
@@ -1008,7 +1033,8 @@ test "any play keeps the screen whole" (seed: u32, moves: List<Move>) {
 
     player.render()
     expect not player.sees("…")
-    expect player.app.shows_briefing or player.marks_on(player.app.survey.walker).starts_with("@")
+    expect player.app.briefing is not none
+      or player.marks_on(player.app.survey.walker).starts_with("@")
   }
 }
 
@@ -1145,7 +1171,7 @@ test "cups, v, help and q work while she carries a flag, and the screen still sa
 
   // The keys that close the briefing don't reach the flag.
   player.press("?")
-  player.press(each("\x1b", " "))
+  player.press(each("\x1b", "  "))
   expect player.sees("g/f/Space set down  Esc cancel") and player.app.survey.flags == four_flags
   player.press("q")
   expect player.session.has_quit()

@@ -28,11 +28,23 @@ fn main() {
   var screen = tui.Pane.new(80, 24, 0)
   wait_for(terminal, edit screen, "Press Enter to go on")
   terminal.add("\r".bytes)
+  wait_for(terminal, edit screen, "cancel the grab")
+  terminal.add("\r".bytes)
   wait_for(terminal, edit screen, "@G")
   terminal.add("jc".bytes)
   wait_for(terminal, edit screen, "Yes: that water ran past the gauge")
   terminal.add("flf7\r".bytes)
   wait_for(terminal, edit screen, "2 correctly enclosed, 1 wrongly enclosed, 210 missed.")
+  terminal.add("m3g".bytes)
+  wait_for(terminal, edit screen, "g/f/Space set down")
+  terminal.add("\x1b".bytes)
+  wait_for(terminal, edit screen, "Mend your loop")
+  terminal.add("ghhg9\r".bytes)
+  wait_for(
+    terminal,
+    edit screen,
+    "3 correctly enclosed, 0 wrongly enclosed, 209 missed. Match: 1% (retry)",
+  )
   terminal.add("q".bytes)
 
   // Read to the end, since it can't end while the terminal's buffer is full.
