@@ -72,7 +72,7 @@ pub type Survey {
   }
   claim every cup in @cups { is_truthful(cup, @site) }
   claim if @outcome is some(outcome) { is_fair(outcome, @site, @flags) }
-  claim if @last_storm is some(last) { last.catchment == catchment_of(@site.drainage, @site.gauge) }
+  claim if @last_storm is some(last) { is_catchment(last.catchment, @site) }
   // No move gives a cup back or swaps the hills, and once the loop is closed she can only walk.
   claim every method {
     (old @cups).is_prefix_of(@cups) and identical(@site, old @site)
@@ -94,9 +94,11 @@ spec fn is_fair(outcome: Outcome, site: Site, flags: [Cell]) -> Bool {
   outcome.enclosed == rope.enclosure(rope.around(site.gauge, flags))
     and outcome.score.correct > 0
     and outcome.score == score.tally(outcome.enclosed, outcome.catchment)
-    and every cell in 0..cell_count {
-      outcome.catchment[cell] == site.drainage.route(cell).has(site.gauge)
-    }
+    and is_catchment(outcome.catchment, site)
+}
+
+spec fn is_catchment(area: Area, site: Site) -> Bool {
+  every cell in 0..cell_count { area[cell] == site.drainage.route(cell).has(site.gauge) }
 }
 
 pub fn Survey.new(take site: Site) -> Survey { Survey { walker: site.gauge, site } }
