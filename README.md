@@ -10,16 +10,19 @@ A field exercise for geography students, in the terminal. A catchment is all the
 
 It needs a terminal of at least 80 by 24. When you quit, it prints your own loop's score, if you closed it and haven't retried or gone on since.
 
-After `r`, your score ends in `(retry)`, on the screen and as printed, until `n` brings the next hills. Nothing is saved, so starting the program again forgets a retry.
+After `r` or `m`, your score ends in `(retry)`, on the screen and as printed, until `n` brings the next hills. Nothing is saved, so starting the program again forgets a retry.
 
 | Key | What it does |
 |-|-|
 | arrows, `h` `j` `k` `l` | Walk. The number pad also goes diagonally. |
 | `f`, Space | Plant a flag. The rope runs straight from the one before. |
-| `u`, Backspace | Pull up your latest flag. |
+| `g` | Grab the flag that you stand on, and carry it. On laid rope, carry a new flag for that stretch. `g`, `f` or Space sets it down, and Esc cancels. |
+| `d` | Remove the flag that you stand on. |
+| `u`, Backspace | Undo your latest planting, move, addition or removal. |
 | `c` | Pour a test cup where you stand. It leaves a `Y` if it ran past the gauge, and an `N` if not. If the steepest ways down were tied there, it says which it took. |
 | Enter | Back at the gauge, close your loop and call the storm. Esc skips to the score. |
 | `a`, `r`, `n` | After the storm: show a perfect loop, retry these hills, or go on to the next. |
+| `m` | After the storm: mend your loop. It's a retry that keeps your flags, and each `x` and `+` until you've put it right. |
 | `v` | Switch between shaded hills and height digits. With fewer than 256 colors, or under NO_COLOR, the map is always digits, and `v` is refused. |
 | `?`, `q` | Help, quit. |
 
@@ -39,16 +42,23 @@ The ground under the rope counts as enclosed. The storm turns land blue if you e
 - The three counts are exact. The match is rounded down, and is 100% only when nothing is wrong or missed.
 
 **Your survey:**
-- Before the storm, you can't test more cells than you have cups, or have more flags standing than the bundle holds. No move gives a cup back, or changes a loop that's closed.
-- You can't see the answer, retry or go on to the next hills until your loop is closed.
-- Once you start again on hills where you've had a score, it counts as a retry for as long as you stay on them. No other try does.
+- Before the storm, you can't test more cells than you have cups, or have more flags standing and in your hand than the bundle holds. Short of a new try, no move gives a cup back, or changes a loop that's closed.
+- You can't see the answer, retry, mend or go on to the next hills until your loop is closed.
+- Once you start again or mend on hills where you've had a score, it counts as a retry for as long as you stay on them. No other try does.
 - No flag stands on the gauge, or on the cell of the one before it.
-- A step, flag, cup or closing is refused just when the rules say so, and then it leaves your survey as it was.
+- A step, planting, grab, setting down, removal, undo, cup or closing is refused just when the rules say so, and then it leaves your survey as it was.
 - A stream is wherever enough rain has gathered, and the gauge is on dry ground.
+
+**Reworking and mending:**
+- However you reworked a loop that you've closed, you could have planted it flag by flag on a first try, with no move refused and the same score.
+- A grab takes the latest flag on your cell, or else a new flag for the latest stretch over it. Setting it down fills just that place in the loop's order, and a removal takes out just the latest flag on your cell.
+- Each change to your flags leaves one step to undo, and nothing else does. Undoing gives back exactly the flags that you had, in their order, and never moves you or returns a cup. Grabbing and cancelling leave your flags as they were.
+- Mending keeps your place, your flags and all that you could undo, and gives you all your cups.
+- While you mend, a cell is marked just if the last storm found it wrong or missed, and your loop as it stands would still make that mistake. So no mark contradicts a cup. A first try has none before its storm.
 
 **The view** is never set to shaded hills on a terminal that reports fewer than 256 colors. A switch of view is refused just on those.
 
-The proofs stop short of the screen: they cover the routes, verdicts and score that it's given, and not what it draws or which move a key makes. They take the grid's definitions of an edge and a neighbor as given, and don't rule out a crash in the rest of the program.
+The proofs stop short of the screen: they cover the routes, verdicts, marks and score that it's given, and not what it draws or which move a key makes. They take the grid's definitions of an edge and a neighbor as given, and don't rule out a crash in the rest of the program.
 
 ## What's checked at run time
 Before any hills are offered, the program checks the size of their catchment, and finds a loop that encloses it exactly and that the rules allow you to plant. If it can't, it makes other hills. It's proved that no hills skip those checks, and that you can then walk that loop with no move refused and score 100%.
@@ -58,4 +68,5 @@ Before any hills are offered, the program checks the size of their catchment, an
 - That numbered hills stay the same. The heights and gauges of hills 0 to 99, 9999 and 4294967295 are pinned.
 - The numbers in the rules: 30 flags, 10 cups, two flags to close a loop, 14 cells to a stream, and 130 to 240 to a catchment.
 - That a rope lies on the same cells whichever way you walk it.
-- The keys, and all that's drawn or printed. That includes the relief in full color and in 256, the rope, the storm's colors, the sidebar, the briefing's rules, a cup's words, the `(retry)` on a score, and how cups and the storm move a step at a time and when each cell gets its color.
+- That the stretch back to the gauge can be grabbed just while you mend, and that `r` and `n` leave no flags, marks or undoing. Random reworking is compared with a plain model of the rules.
+- The keys, and all that's drawn or printed. That includes the relief in full color and in 256, the rope, a carried flag, the storm's colors, how well its marks read while you mend, the sidebar, the briefing's rules, a cup's words, the `(retry)` on a score, and how cups and the storm move a step at a time and when each cell gets its color.

@@ -1382,6 +1382,7 @@ test "while she mends, the hills have their ordinary colors, and each mark is ea
   corners: List<Cell> = [0, cell_at(30, 0), cell_at(30, 20), cell_at(0, 20), 0]
   player.walk_loop(corners[..each(2, 5)])
   player.finish()
+  score = player.app.final_score() else panic("her loop is closed")
   player.press("m")
   if has_few_colors { player.round_colors() }
   screen = player.characters()
@@ -1396,7 +1397,7 @@ test "while she mends, the hills have their ordinary colors, and each mark is ea
     }
   }
 
-  expect marks > 100
+  expect marks == score.wrong + score.missed
 }
 
 test "on the map of digits, she mends with the storm's marks on ordinary digits" {
