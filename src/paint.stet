@@ -1,5 +1,4 @@
 // Colors that can be mixed before they go to the terminal.
-import arrays
 import colors
 import extra/tui
 
@@ -28,10 +27,11 @@ pub fn Paint.is_dark(self) -> Bool { @brightness() < 115.0 }
 // Black or white, whichever has more contrast with this color. By WCAG's measure, they're equal at
 // a luminance of 0.179, and the better one never has less than 4.5 to 1.
 pub fn Paint.clearest_ink(self) -> Paint {
-  [red, green, blue] =
-    arrays.map([@red, @green, @blue], value => colors.srgb_to_linear(value / 255.0))
-  if 0.2126 * red + 0.7152 * green + 0.0722 * blue > 0.179 { black } else { white }
+  luminance = 0.2126 * light(@red) + 0.7152 * light(@green) + 0.0722 * light(@blue)
+  if luminance > 0.179 { black } else { white }
 }
+
+fn light(value: F64) -> F64 { colors.srgb_to_linear(value / 255.0) }
 
 // Turns land gray, and leaves water blue. Just dimming it won't do where red and yellow have a
 // meaning, since a terminal with 256 colors rounds a dim tan to brick red or olive.

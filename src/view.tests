@@ -1,5 +1,4 @@
 // A Session runs the view with no terminal.
-import arrays
 import colors { ColorSupport }
 import ./fieldwork { channels, terrain }
 import ./grid { Cell, cell_at }
@@ -1358,14 +1357,14 @@ test "a cup's trail and letter cover the last storm's marks" {
   expect player.cells_marked("x") == marked.difference(Set.of(route[..route.size - 1]))
 }
 
+fn luminance(color: tui.Color) -> F64 {
+  light = channels(color).map(value => colors.srgb_to_linear(F64(value) / 255.0))
+  0.2126 * light[0] + 0.7152 * light[1] + 0.0722 * light[2]
+}
+
 // WCAG's ratio, where 4.5 is enough for small text.
 fn contrast(style: tui.Style) -> F64 {
-  [one, other] = arrays.map([style.color, style.background], color => {
-    [red, green, blue] =
-      arrays.map(channels(color), value => colors.srgb_to_linear(F64(value) / 255.0))
-    0.2126 * red + 0.7152 * green + 0.0722 * blue + 0.05
-  })
-
+  (one, other) = (luminance(style.color) + 0.05, luminance(style.background) + 0.05)
   max(one / other, other / one)
 }
 
