@@ -1104,8 +1104,11 @@ test "a flag that's moved keeps its place, and costs no flag" {
 }
 
 fn Player.cells_marked(self, glyph: Str) -> Set<Cell> {
-  screen = @characters()
-  Set.of(grid.all_cells.filter(cell => halves(screen, cell).any(half => half.text == glyph)))
+  lines = @frame.text().lines().map(line => line.char_list())
+  wanted = glyph.char_list()[0]
+  Set.of(grid.all_cells.filter(cell => {
+    lines[grid.row(cell)][2 * grid.column(cell)..].first_items(2).has(wanted)
+  }))
 }
 
 test "the ropes that are tied to a carried flag follow her, and no other loose end shows" {
@@ -1537,16 +1540,30 @@ table Tool | key: Str {
 
 type Rework = press(Spot, Tool) | carry(Spot, Spot) | storm_and_mend
 
+// Walks without running the view at each step, which would take most of a long test's time.
+fn App.hurry_to(edit self, cell: Cell) {
+  for direction in fieldwork.directions(@survey.walker, cell) { @walk(direction) }
+}
+
+fn App.plant_all(edit self, flags: [Cell]) {
+  for flag in flags {
+    @hurry_to(flag)
+    @plant_flag()
+  }
+}
+
 fn Player.follow(edit self, edit model: Model, spot: Spot, key: Str) {
-  @press_at(spots[spot], key)
+  @app.hurry_to(spots[spot])
+  @press(key)
   is_allowed = model.press(key, spots[spot])
   if key != "\x1b" { expect @app.is_refused() == not is_allowed }
   expect @app.survey.flags == model.flags and @app.survey.walker == spots[spot]
   flags_left = 30 - (model.draft else model.flags).size
   expect @frame.text().lines()[1].trim_end().ends_with("Flags left {flags_left}")
   expect @sees("Esc cancel  ") == (model.draft is not none)
-  expect @cells_marked("x") == model.wrong.intersection(model.enclosed())
-  expect @cells_marked("+") == model.missed.difference(model.enclosed())
+  enclosed = model.enclosed()
+  expect @cells_marked("x") == model.wrong.intersection(enclosed)
+  expect @cells_marked("+") == model.missed.difference(enclosed)
 }
 
 type Reworks = List<Rework> where it.size <= 30
@@ -1558,23 +1575,27 @@ test "any reworking agrees with a plain model, scores as if planted, and can all
   set_time_limit(120s)
   var player = Player.new()
   var model = Model { site: player.app.survey.site }
-  for i in 0..if starts_full { 29 } else { 2 } {
-    spot = spots[[2, 3, 4][i % 3]]
-    player.press_at(spot, "f")
-    _ = model.press("f", spot)
-  }
+  bare = player.app
+  first_flags = List.filled_by(if starts_full { 29 } else { 2 }, i => spots[2 + i % 3])
+  player.app.plant_all(first_flags)
+  for flag in first_flags { _ = model.press("f", flag) }
 
   for rework in reworks {
     match rework {
       :press(spot, tool) => player.follow(edit model, spot, tool.key)
       :carry(from, to) => for spot in [from, to] { player.follow(edit model, spot, "g") }
       :storm_and_mend => {
-        player.press_at(model.site.gauge, "\r")
+        player.app.hurry_to(model.site.gauge)
+        player.press("\r")
         expect player.app.is_refused() == (model.draft is not none or model.flags.size < 2)
         if player.app.is_refused() { continue }
 
         player.press("\x1b")
-        expect player.app.final_score() == Player.scored(model.flags).app.final_score()
+        var planted = copy bare
+        planted.plant_all(model.flags)
+        planted.hurry_to(model.site.gauge)
+        planted.close_loop()
+        expect player.app.final_score() is some(score) and planted.survey.outcome?.score == score
         player.press("m")
         model.storm_and_mend()
       }
