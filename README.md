@@ -68,5 +68,5 @@ Before any hills are offered, the program checks the size of their catchment, an
 - That numbered hills stay the same. The heights and gauges of hills 0 to 99, 9999 and 4294967295 are pinned.
 - The numbers in the rules: 30 flags, 10 cups, two flags to close a loop, 14 cells to a stream, and 130 to 240 to a catchment.
 - That a rope lies on the same cells whichever way you walk it.
-- That the stretch back to the gauge can be grabbed just while you mend, and that `r` and `n` leave no flags, marks or undoing. Random reworking is compared with a plain model of the rules.
+- Which stretches count as laid rope for `g`, such as the one back to the gauge while you mend, and that `r` and `n` leave no flags and nothing to undo. Random reworking is compared with a plain model of the rules.
 - The keys, and all that's drawn or printed. That includes the relief in full color and in 256, the rope, a carried flag, the storm's colors, how well its marks read while you mend, the sidebar, the briefing's rules, a cup's words, the `(retry)` on a score, and how cups and the storm move a step at a time and when each cell gets its color.

@@ -223,7 +223,8 @@ pub fn App.try_again(edit self) {
 
 pub fn App.mend(edit self) {
   proved require @survey.outcome is not none
-  claim @is_retry and @survey.is_mending() and not @shows_answer
+  claim @is_retry and not @shows_answer
+  claim @survey.outcome is none and @survey.last_storm == old @survey.outcome
   claim @survey.flags == old @survey.flags and @survey.history == old @survey.history
   claim @survey.walker == old @survey.walker and @survey.cups.is_empty()
   claim identical(@survey.site, old @survey.site)

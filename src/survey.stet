@@ -324,7 +324,7 @@ pub fn Survey.reason_not_to_close(self) -> Refusal? {
 // While she mends, the last storm's mistakes that her loop would still make if it were closed now.
 // New ones are left out, or she could find the catchment's edge by trying flags.
 pub fn Survey.unmended(self) -> Mistakes? {
-  claim (result is not none) == @is_mending()
+  claim (result is not none) == (@last_storm is not none and @outcome is none)
   spec loop_now = rope.enclosure(rope.around(@site.gauge, @flags))
   claim if result is some(marked) and @last_storm is some(last) {
     every cell in 0..cell_count {
