@@ -16,13 +16,15 @@ None.
 10. However I reworked my loop, it's one that I could have planted flag by flag from my bundle, and it scores just the same.
 11. Undoing a change, or cancelling a grab, gives back exactly the flags that I had, in their order.
 12. A storm's marks never show before the storm of a first try.
+13. Hills have the same land and the same gauge, whether I reach them by their number, by `n` or by `p`.
+14. `p` never throws away an open loop that has a flag in it, or that I've spent a cup on.
 
 ## Other rules
 - Water runs to the steepest of a cell's eight neighbors, where a diagonal is √2 times as far. Equal slopes go to the neighbor that's nearer a way off its flat, and then in the order N, E, S, W, NE, SE, SW, NW.
 - A hollow shows as a pond, and the sidebar gives its water level with a `~`. Lower neighbors are dimmed there.
 - A stream shows where the rain of at least 14 cells has gathered, even on the map's edge.
 - The gauge is on dry ground, and its catchment has 130 to 240 cells, counting its own.
-- Hills are numbered from 0 to 4294967295, and the next after the last is 0. Random ones are below 10000.
+- Hills are numbered from 0 to 4294967295, the next after the last is 0, and the one before 0 is the last. Random ones are below 10000.
 - Walking is free, and nothing blocks it but the map's edge.
 - A flag can't be planted on the gauge, or twice running on one cell. A loop needs at least two.
 - A rope may cross itself. All the land that it fences in is enclosed.
@@ -33,7 +35,9 @@ None.
 - `d` takes the latest flag on her cell, and the rope joins its neighbors. It's refused where there's none, or if it would leave two in a row on one cell.
 - Undoing goes all the way back to the start, and never moves her or returns a cup. A cancelled grab, or a standing flag that's set down where it stood, is no change.
 - After the storm, `f`, `g`, `d` and `u` are refused.
-- `m` works wherever `r` does, and gives fresh cups. She stays where she is, with her own flags and all that she could undo. `r` and `n` start with no flags, no marks and nothing to undo.
+- `m` works wherever `r` does, and gives fresh cups. She stays where she is, with her own flags and all that she could undo. `r`, `n` and `p` start her at the gauge in the same view, with all her flags and cups, no marks and nothing to undo.
+- On an open loop, `p` goes just by "Flags left" and "Cups left". So it works once she has pulled up every flag, even while she mends, and whatever she could undo. Otherwise its refusal speaks of a spent cup if there is one, and else of her flags.
+- Any try on hills where she has closed a loop earlier in this run is a retry, even if she left them and came back by `p` or `n`. Hills that she only walked about on are still a first try.
 - While she mends, the rope is laid on from the last flag to the gauge, and that stretch can be grabbed too. No loose end trails her, and `f` still adds a last flag.
 - While she mends, the hills have their ordinary colors, with the last storm's `x` and `+` easy to read on them in every view. A cup's trail or letter covers those.
 - Such an `x` shows just while her loop, closed as it stands, would still enclose that cell, and a `+` just while it wouldn't. A carried flag changes no mark until it's set down, and new mistakes go unmarked until the next storm.
