@@ -36,6 +36,8 @@ pub type App {
   pub readonly survey: Survey,
   // Whether an earlier storm has shown her these hills' catchment.
   pub readonly is_retry: Bool = false,
+  // The numbers of all the hills where she has closed a loop in this run.
+  scored_hills: Set<u32> = Set(),
   pub readonly relief: Frozen<Relief>,
   pub readonly notice: Notice? = none,
   pub readonly pouring: Pouring? = none,
@@ -64,16 +66,20 @@ pub type App {
       and identical(@survey.site, old @survey.site)
       and (old @survey.outcome is none or @survey.outcome == old @survey.outcome)
   }
-  // While she stays on the same hills, whatever follows a score is a retry, and nothing else is.
+  // Whatever follows a score on the same hills is a retry, however much later, and nothing else is.
+  claim @scored_hills.has(@survey.site.seed) == (@is_retry or @survey.outcome is not none)
+  claim every method { @survey.outcome is none or @is_retry == old @is_retry }
   claim every method {
-    @is_retry
-      == (@survey.site.seed == old @survey.site.seed
-        and (old @is_retry or (old @survey.outcome is not none and @survey.outcome is none)))
+    every seed: u32 {
+      @scored_hills.has(seed)
+        == ((old @scored_hills).has(seed)
+          or (seed == @survey.site.seed and @survey.outcome is not none))
+    }
   }
 
 pub fn App.new(seed: u32, palette: ColorSupport) -> App {
   claim result.survey.site.seed == seed and not result.is_retry
-  claim result.palette == palette
+  claim result.palette == palette and result.scored_hills.is_empty()
 
   site = Site.new(seed)
   look: Look = if can_shade(palette) { :shaded } else { :digits }
@@ -189,6 +195,7 @@ pub fn App.close_loop(edit self) {
     return
   }
 
+  @scored_hills.add(@survey.site.seed)
   @pouring = none
   @storm = Storm.new(@survey.site)
 }
@@ -214,11 +221,17 @@ pub fn App.toggle_answer(edit self) {
   @shows_answer = not @shows_answer
 }
 
+// A new try, from the gauge of the hills with this number.
+fn App.afresh_on(take self, seed: u32) -> App {
+  is_retry = @scored_hills.has(seed)
+  App { ..App.new(seed, @palette), look: @look, is_retry, scored_hills: @scored_hills }
+}
+
 pub fn App.try_again(edit self) {
   proved require @survey.outcome is not none
   claim @is_retry
 
-  self = App { ..App.new(@survey.site.seed, @palette), look: @look, is_retry: true }
+  self = @afresh_on(@survey.site.seed)
 }
 
 pub fn App.mend(edit self) {
@@ -235,15 +248,16 @@ pub fn App.mend(edit self) {
     relief: @relief,
     survey: @survey.reopened(),
     is_retry: true,
+    scored_hills: @scored_hills,
   }
 }
 
 // The hills go on in order, so a class that starts together stays together.
 pub fn App.next_hills(edit self) {
   proved require @survey.outcome is not none
-  claim not @is_retry
+  claim @is_retry == (old @scored_hills).has(@survey.site.seed)
 
-  self = App { ..App.new(@survey.site.seed +% 1, @palette), look: @look }
+  self = @afresh_on(@survey.site.seed +% 1)
 }
 
 // The score, which is kept back while the storm is running.
