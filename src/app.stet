@@ -60,8 +60,8 @@ pub type App {
   claim not @shows_answer or @survey.outcome is not none
   // So are a storm's marks, on a first try.
   claim @is_retry or @survey.last_storm is none
-  // Only a new try, which has to wait until then too, gives a cup back or undoes a score.
-  claim every method except [try_again, mend, next_hills] {
+  // Only a new try gives a cup back, swaps the hills or undoes a score.
+  claim every method except [try_again, mend, next_hills, previous_hills] {
     (old @survey.cups).is_prefix_of(@survey.cups)
       and identical(@survey.site, old @survey.site)
       and (old @survey.outcome is none or @survey.outcome == old @survey.outcome)
@@ -258,6 +258,17 @@ pub fn App.next_hills(edit self) {
   claim @is_retry == (old @scored_hills).has(@survey.site.seed)
 
   self = @afresh_on(@survey.site.seed +% 1)
+}
+
+pub fn App.previous_hills(edit self) {
+  claim if @is_refused() { identical(@survey, old @survey) }
+
+  if @survey.reason_not_to_leave() is some(refusal) {
+    @notice = :refused(refusal)
+    return
+  }
+
+  self = @afresh_on(@survey.site.seed -% 1)
 }
 
 // The score, which is kept back while the storm is running.

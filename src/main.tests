@@ -4,6 +4,8 @@ import system { FakeEnv, FakeLog, FakeStdin, FakeStdout }
 import unix { FakeTerminal }
 import extra/tui
 import ./fieldwork { Terrain, terrain }
+import ./grid
+import ./site
 
 with Env = FakeEnv.new(),
   Log = FakeLog.new(),
@@ -101,10 +103,13 @@ table Aside | keys: Str {
 // How she starts her next try, and closes its loop. `any_loop` can be closed on any hills.
 const any_loop = "jflf7\r"
 
-table NextTry | keys: Text {
-  retry       | "r{any_loop}"
-  mend        | "m\r"
-  next_hills  | "n{any_loop}"
+table NextTry | keys: Text     | hills_on: Int {
+  retry       | "r{any_loop}"  | 0
+  mend        | "m\r"          | 0
+  next_hills  | "n{any_loop}"  | 1
+  back        | "p{any_loop}"  | -1
+  two_back    | "pp{any_loop}" | -2
+  on_and_back | "np{any_loop}" | 0
 }
 
 type Round { aside: Aside, next_try: NextTry }
@@ -125,7 +130,7 @@ test "a score is marked wherever it shows, just if she has seen those hills' sto
   for round in rounds {
     turns.append(["\x1b", "{round.aside.keys}{round.next_try.keys}"])
     seen.add(hills)
-    if round.next_try is :next_hills { hills +%= 1 }
+    hills +%= u32.wrap(round.next_try.hills_on)
   }
 
   if last is some(aside) { turns.append(["\x1b", aside.keys]) }
@@ -212,6 +217,7 @@ table Action | keys: Str {
   loop_round | "jflf7\r\x1b"
   retry      | "r"
   next_hills | "n"
+  go_back    | "p"
   help       | "??"
 }
 
@@ -285,5 +291,76 @@ test "a loop that was mended after the storm is printed as a retry" {
   expect main() == 0
   expect Stdout.out.ends_with(
     "Hills 1: 170 correctly enclosed, 9 wrongly enclosed, 42 missed. Match: 76% (retry)\n"
+  )
+}
+
+// The keys that walk from a gauge to each flag and plant it, and then come back and close the loop.
+fn loop_from(gauge: (Int, Int), flags: [(Int, Int)]) -> Text {
+  posts = ([gauge][..] + flags + [gauge]).map(((x, y)) => grid.cell_at(x, y))
+  walks = List.filled_by(posts.size - 1, i => {
+    fieldwork.directions(posts[i], posts[i + 1])
+      .map(way => "{5 + way.dx - 3 * way.dy}")  // as on the number pad
+      .join("")
+  })
+
+  "{walks.join("f")}\r"
+}
+
+fn small_loop_from(gauge: (Int, Int)) -> Text { loop_from(gauge, [(10, 10), (15, 10)]) }
+
+test "a score on the previous hills is printed with their number, as a first try" {
+  run_as_written()
+  (start, turns, printed): (Text, List<Text>, Text) = each(
+    (
+      "2",
+      ["lllp{four_flags}77hhhhh\r"],
+      "Hills 1: 180 correctly enclosed, 35 wrongly enclosed, 32 missed. Match: 72%\n",
+    ),
+    (
+      "42",
+      ["c{small_loop_from((5, 2))}", "apu{small_loop_from((21, 2))}"],
+      "Hills 41: 24 correctly enclosed, 10 wrongly enclosed, 154 missed. Match: 12%\n",
+    ),
+    (
+      "2",
+      [loop_on_hills_2, "mp\r", "p{loop_on_hills_1}"],
+      "Hills 1: 11 correctly enclosed, 1 wrongly enclosed, 201 missed. Match: 5%\n",
+    ),
+  )
+  Env.arguments = [start]
+  type_slowly([briefing] + turns.map(keys => keys[..]) + ["q"])
+  expect main() == 0 and Stdout.out.ends_with(printed)
+}
+
+test "nothing is printed after p, until she closes a loop" {
+  run_as_written()
+  Env.arguments = ["3"]
+  gauge = site.Site.new(3).gauge
+  (key, printed) = each(
+    ("", "Hills 3: 18 correctly enclosed, 0 wrongly enclosed, 214 missed. Match: 7%\n"),
+    ("p", ""),
+  )
+  type_slowly(["{briefing}{small_loop_from((grid.column(gauge), grid.row(gauge)))}", key, "q"])
+  expect main() == 0 and Stdout.out.cut_bytes("\x1b[?1049l").1 == printed.bytes
+}
+
+test "seeing the answer, leaving and coming back doesn't make a first try" {
+  run_as_written()
+  Env.arguments = ["1"]
+  (away, back) = each(("an", "p"), ("ap{any_loop}", "n"), ("arp{any_loop}", "n"))
+  type_slowly(["{briefing}{loop_on_hills_1}", away, "{back}{loop_on_hills_1}", "q"])
+  expect main() == 0
+  expect Stdout.out.ends_with(
+    "Hills 1: 11 correctly enclosed, 1 wrongly enclosed, 201 missed. Match: 5% (retry)\n"
+  )
+}
+
+test "hills that she passed through without a storm are still a first try" {
+  run_as_written()
+  Env.arguments = ["2"]
+  type_slowly(["{briefing}pjfup{any_loop}", "n{loop_on_hills_1}", "q"])
+  expect main() == 0
+  expect Stdout.out.ends_with(
+    "Hills 1: 11 correctly enclosed, 1 wrongly enclosed, 201 missed. Match: 5%\n"
   )
 }

@@ -91,4 +91,6 @@ table explain(refusal: Refusal) -> Str {
   :out_of_cups          => "You have no cups left. The heights around you show which way is down."
   :away_from_gauge      => "Walk back to the gauge (G) to close your loop."
   :too_few_flags        => "Plant at least two flags before you close your loop."
+  :would_lose_cups      => "You've spent a cup on this loop, and going back would throw it away. Close your loop first."
+  :would_lose_flags     => "Going back would throw away your flags. First close your loop, or put them all back in the bundle."
 }

@@ -24,6 +24,8 @@ pub type Refusal =
   | out_of_cups
   | away_from_gauge
   | too_few_flags
+  | would_lose_cups
+  | would_lose_flags
 
 // Where the water from one cup ran.
 pub data Cup { source: Cell, route: List<Cell>, reaches_gauge: Bool }
@@ -319,6 +321,14 @@ pub fn Survey.reason_not_to_close(self) -> Refusal? {
   if @reason_not_to_work() is some(refusal) { return refusal }
   if @flags.size < fewest_flags { return :too_few_flags }
   if @walker != @site.gauge { :away_from_gauge } else { none }
+}
+
+// She may leave a loop that's closed, or one that has cost her nothing. A spent cup is given as the
+// reason first, since pulling up her flags wouldn't help then.
+pub fn Survey.reason_not_to_leave(self) -> Refusal? {
+  if @outcome is not none { return none }
+  if @cups_left() < cups_in_canteen { return :would_lose_cups }
+  if @flags_left() < flags_in_bundle { :would_lose_flags } else { none }
 }
 
 // While she mends, the last storm's mistakes that her loop would still make if it were closed now.

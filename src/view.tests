@@ -228,6 +228,9 @@ test "a key that's refused is explained, and costs her nothing" {
     ("jfjf", "\r", "Walk back"),
     ("jflf7\r\x1b", "u", "loop is closed"),
     ("jflf7\r\x1b", "\r", "loop is closed"),
+    ("jf", "p", "throw away your flags"),
+    ("jc", "p", "spent a cup"),
+    ("jfc", "p", "spent a cup"),
   )
   var player = Player.new()
   player.press(earlier)
@@ -667,7 +670,7 @@ test "while the storm runs, only Esc and q work" {
   var player = Player.new()
   player.close_rectangle()
   before = player.app
-  for key in "kjlh12346789f gduc\r\x7fv?armn".chars {
+  for key in "kjlh12346789f gduc\r\x7fv?armnp".chars {
     player.press("{key}")
     expect player.app == before
   }
@@ -1605,4 +1608,112 @@ test "any reworking agrees with a plain model, scores as if planted, and can all
   player.follow(edit model, 0, "\x1b")
   for _ in 0..=model.earlier.size { player.follow(edit model, 0, "u") }
   expect player.sees("Flags left 30") and player.app.is_refused()
+}
+
+const small_loop: List<Cell> = [cell_at(10, 10), cell_at(15, 10)]
+
+// The number of the hills that the sidebar names, and where she's drawn on them.
+fn Player.whereabouts(self) -> (Int?, Set<Cell>) {
+  (@frame.text().lines()[0].words().last()?.to_int(), @cells_marked("@"))
+}
+
+fn Player.is_at(self, hills: Int, x: Int, y: Int) -> Bool {
+  @whereabouts() == (some(hills), Set.of([cell_at(x, y)]))
+}
+
+test "p goes back though she has walked about, and she arrives at the gauge" {
+  var player = Player.new(2)
+  player.press("lllp")
+  expect player.is_at(1, 20, 2) and player.frame.text() == Player.new(1).frame.text()
+}
+
+test "after the storm, p leaves her flags, cups, marks and the answer behind" {
+  var player = Player.new(42)
+  player.press("c")
+  player.walk_loop(small_loop)
+  player.finish()
+  expect player.score_line() == "32 correctly enclosed, 0 wrongly enclosed, 135 missed. Match: 19%"
+  player.press(each("ap", "acp"))
+  expect player.is_at(41, 21, 2) and player.sees("Flags left 30") and player.sees("Cups left  10")
+  expect player.characters() == Player.new(41).characters()
+  player.press("u")
+  expect player.sees("haven't planted a flag")
+}
+
+test "before hills 0 come the last, and p goes further back each time" {
+  var player = Player.new(0)
+  player.press("p")
+  expect player.is_at(4294967295, 10, 2)
+  before = player.app
+  player.press("n")
+  expect player.app == before
+
+  player.press("p")
+  expect player.is_at(4294967294, 2, 12)
+  player.walk_loop(small_loop)
+  player.finish()
+  expect player.score_line() == "18 correctly enclosed, 0 wrongly enclosed, 128 missed. Match: 12%"
+}
+
+test "p is refused while she has a flag out, even in her hand, or has spent a cup" {
+  var player = Player.new(3)
+  player.press_at(cell_at(10, 10), "fp")
+  expect player.sees("throw away your flags") and player.flags_shown() == Set.of([cell_at(10, 10)])
+  player.press("gp")
+  expect player.sees("throw away your flags") and player.sees("g/f/Space set down")
+  player.press("\x1b")
+  player.press("up")
+  expect player.is_at(2, 2, 13)
+
+  player.press_at(cell_at(10, 10), "cp")
+  expect player.sees("spent a cup") and player.app.pouring is not none
+  player.wait_for_water()
+  player.press("p")
+  expect player.sees("spent a cup") and player.sees("Cups left  9") and player.is_at(2, 10, 10)
+}
+
+test "p does nothing in the storm or the briefing, and then keeps her view" {
+  var player = Player.new(3)
+  player.press("v")
+  player.walk_loop(small_loop)
+  player.press("\rp")
+  player.wait_for_water()
+  expect player.score_line() == "18 correctly enclosed, 0 wrongly enclosed, 214 missed. Match: 7%"
+  for keys in ["?", "\r"] {
+    player.press(keys)
+    before = player.app
+    player.press("p")
+    expect player.app == before and player.sees("Press Enter to go on")
+  }
+
+  player.press("\rp")
+  expect player.is_at(2, 2, 13) and player.sees("0 low  9 high") and not player.sees("▀")
+  expect player.app.briefing is none
+}
+
+test "while she mends, p is refused until she has pulled up every flag" {
+  var player = Player.new(2)
+  player.press("c")
+  player.walk_loop(small_loop)
+  player.finish()
+  expect player.score_line() == "21 correctly enclosed, 0 wrongly enclosed, 152 missed. Match: 12%"
+  player.press("mp")
+  expect player.sees("throw away your flags") and player.flags_shown() == Set.of(small_loop)
+  expect player.mistakes_shown() == (0, 152)
+
+  for flag in small_loop { player.press_at(flag, "d") }
+  player.press("p")
+  expect player.characters() == Player.new(1).characters() and player.app.survey.history.is_empty()
+}
+
+test "hills are the same by their number, by n and by p" (seed: u32) {
+  set_time_limit(120s)
+  by_number = Player.new(seed)
+  var by_n = Player.after_storm(seed -% 1), by_p = Player.new(seed +% 1)
+  by_n.press("n")
+  by_p.press("p")
+  for player in [by_n, by_p] {
+    expect player.app.survey == by_number.app.survey
+    expect player.characters() == by_number.characters()
+  }
 }
