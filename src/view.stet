@@ -74,7 +74,7 @@ fn key_hints(app: App) -> List<Hint> {
   if app.storm is not none { return [("Esc", "skip the storm"), ("q", "quit")] }
 
   actions: List<Hint> = if app.survey.outcome is not none {
-    [("c", "cup"), ("a", "answer"), ("m", "mend"), ("r", "retry"), ("n", "next hills")]
+    [("c", "cup"), ("a", "answer"), ("m", "mend"), ("r", "retry"), ("n", "next"), ("p", "previous")]
   } else if app.survey.carried is not none {
     [("g/f/Space", "set down"), ("Esc", "cancel"), ("c", "cup")]
   } else {

@@ -949,6 +949,7 @@ test "the briefing gives the rules for diagonals and ties, and all the rest, in 
     "d remove the flag that you stand on",
     "u or Backspace undo your latest planting, move, addition or removal",
     "m after the storm, mend your loop as a retry",
+    "p go back to the previous hills, after the storm or while you have all your flags and cups",
     "c pour one of your 10 test cups where you stand",
     "Enter back at the gauge, close the loop and call the storm",
     "v switch between shaded hills and height digits",
@@ -965,7 +966,7 @@ test "the key row gives each key that she can use, in 80 columns" {
     ("", working),
     ("jflfg", "arrows walk  g/f/Space set down  Esc cancel  c cup  v view  ? help  q quit"),
     ("g7\r", "Esc skip the storm  q quit"),
-    ("\x1b", "arrows walk c cup a answer m mend r retry n next hills v view ? help q quit"),
+    ("\x1b", "arrows walk c cup a answer m mend r retry n next p previous v view ? help q quit"),
     ("m", working),
   ] {
     player.press(keys)

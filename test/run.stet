@@ -45,6 +45,8 @@ fn main() {
     edit screen,
     "3 correctly enclosed, 0 wrongly enclosed, 209 missed. Match: 1% (retry)",
   )
+  terminal.add("ppp".bytes)
+  wait_for(terminal, edit screen, "Hills 4294967294")
   terminal.add("q".bytes)
 
   // Read to the end, since it can't end while the terminal's buffer is full.
