@@ -66,6 +66,14 @@ pub type App {
       and identical(@survey.site, old @survey.site)
       and (old @survey.outcome is none or @survey.outcome == old @survey.outcome)
   }
+  // Nothing throws away an open loop that has a flag in it, or that she has spent a cup on.
+  claim every method {
+    if old @survey.outcome is none and not (old @survey).is_untouched() {
+      (old @survey.cups).is_prefix_of(@survey.cups) and identical(@survey.site, old @survey.site)
+    }
+  }
+  // However she reached these hills, they're the ones that their number makes.
+  claim identical(@survey.site, Site.new(@survey.site.seed))
   // Whatever follows a score on the same hills is a retry, however much later, and nothing else is.
   claim @scored_hills.has(@survey.site.seed) == (@is_retry or @survey.outcome is not none)
   claim every method { @survey.outcome is none or @is_retry == old @is_retry }
@@ -256,12 +264,22 @@ pub fn App.mend(edit self) {
 pub fn App.next_hills(edit self) {
   proved require @survey.outcome is not none
   claim @is_retry == (old @scored_hills).has(@survey.site.seed)
+  claim @survey.site.seed == (Int(old @survey.site.seed) + 1) % (1 << 32)
+  claim identical(@survey, Survey.new(@survey.site))
 
   self = @afresh_on(@survey.site.seed +% 1)
 }
 
 pub fn App.previous_hills(edit self) {
-  claim if @is_refused() { identical(@survey, old @survey) }
+  claim @is_refused() == (old @survey.outcome is none and not (old @survey).is_untouched())
+  claim if @is_refused() {
+    identical(self, App { ..old self, notice: @notice })
+  } else {
+    (Int(@survey.site.seed) + 1) % (1 << 32) == old @survey.site.seed
+      and identical(@survey, Survey.new(@survey.site))
+      and @look == old @look
+      and @briefing is none
+  }
 
   if @survey.reason_not_to_leave() is some(refusal) {
     @notice = :refused(refusal)

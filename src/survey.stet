@@ -323,6 +323,11 @@ pub fn Survey.reason_not_to_close(self) -> Refusal? {
   if @walker != @site.gauge { :away_from_gauge } else { none }
 }
 
+// She has no flag standing or in her hand, and has spent no cup.
+pub spec fn Survey.is_untouched(self) -> Bool {
+  @flags.is_empty() and @carried is none and @cups.is_empty()
+}
+
 // She may leave a loop that's closed, or one that has cost her nothing. A spent cup is given as the
 // reason first, since pulling up her flags wouldn't help then.
 pub fn Survey.reason_not_to_leave(self) -> Refusal? {
