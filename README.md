@@ -8,9 +8,9 @@ A field exercise for geography students, in the terminal. A catchment is all the
     tmp/main       # random hills
     tmp/main 42    # hills number 42, which are the same for everyone
 
-It needs a terminal of at least 80 by 24. When you quit, it prints your own loop's score, if you closed it and haven't retried or gone on since.
+It needs a terminal of at least 80 by 24. When you quit, it prints your own loop's score, if you closed it and haven't retried or left those hills since.
 
-After `r` or `m`, your score ends in `(retry)`, on the screen and as printed, until `n` brings the next hills. Nothing is saved, so starting the program again forgets a retry.
+Once you've closed a loop on some hills, any later score on them ends in `(retry)`, on the screen and as printed. That's so after `r` or `m`, and if you leave and come back by `p` or `n`. Nothing is saved, so starting the program again forgets a retry.
 
 | Key | What it does |
 |-|-|
@@ -23,6 +23,7 @@ After `r` or `m`, your score ends in `(retry)`, on the screen and as printed, un
 | Enter | Back at the gauge, close your loop and call the storm. Esc skips to the score. |
 | `a`, `r`, `n` | After the storm: show a perfect loop, retry these hills, or go on to the next. |
 | `m` | After the storm: mend your loop. It's a retry that keeps your flags, and each `x` and `+` until you've put it right. |
+| `p` | Go back to the hills whose number is one lower. It works after the storm, and before it while you have all 30 flags and 10 cups. |
 | `v` | Switch between shaded hills and height digits. With fewer than 256 colors, or under NO_COLOR, the map is always digits, and `v` is refused. |
 | `?`, `q` | Help, quit. |
 
@@ -44,7 +45,9 @@ The ground under the rope counts as enclosed. The storm turns land blue if you e
 **Your survey:**
 - Before the storm, you can't test more cells than you have cups, or have more flags standing and in your hand than the bundle holds. Short of a new try, no move gives a cup back, or changes a loop that's closed.
 - You can't see the answer, retry, mend or go on to the next hills until your loop is closed.
-- Once you start again or mend on hills where you've had a score, it counts as a retry for as long as you stay on them. No other try does.
+- Going back is refused just when your loop is open and you have a flag out or have spent a cup. Your survey then stays as it was.
+- Going back takes you to the number that's one lower, and going on to the one that's higher, with 0 following 4294967295. You arrive with the survey that you'd have if you had started there, on the same land and with the same gauge.
+- Any try on hills where you've had a score in this run counts as a retry, even if you've been to other hills since. No other try does.
 - No flag stands on the gauge, or on the cell of the one before it.
 - A step, planting, grab, setting down, removal, undo, cup or closing is refused just when the rules say so, and then it leaves your survey as it was.
 - A stream is wherever enough rain has gathered, and the gauge is on dry ground.
@@ -68,5 +71,5 @@ Before any hills are offered, the program checks the size of their catchment, an
 - That numbered hills stay the same. The heights and gauges of hills 0 to 99, 9999 and 4294967295 are pinned.
 - The numbers in the rules: 30 flags, 10 cups, two flags to close a loop, 14 cells to a stream, and 130 to 240 to a catchment.
 - That a rope lies on the same cells whichever way you walk it.
-- Which stretches count as laid rope for `g`, such as the one back to the gauge while you mend, and that `r` and `n` leave no flags and nothing to undo. Random reworking is compared with a plain model of the rules.
+- Which stretches count as laid rope for `g`, such as the one back to the gauge while you mend, and that `r`, `n` and `p` leave no flags and nothing to undo. Random reworking is compared with a plain model of the rules.
 - The keys, and all that's drawn or printed. That includes the relief in full color and in 256, the rope, a carried flag, the storm's colors, how well its marks read while you mend, the sidebar, the briefing's rules, a cup's words, the `(retry)` on a score, and how cups and the storm move a step at a time and when each cell gets its color.
