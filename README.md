@@ -30,26 +30,30 @@ Once you've closed a loop on some hills, any later score on them ends in `(retry
 The ground under the rope counts as enclosed. The storm turns land blue if you enclosed it correctly, red with an `x` if you enclosed it wrongly, and yellow with a `+` if you missed it, and it counts each kind. The rest goes gray. After that, cups are free, so you can find out why.
 
 ## What's proved
+The proofs cover the water, the rope, the score and the rules of each move. They stop short of the keys and the screen. So it's only tested that a key makes its move whenever the rules allow it, that `c` spends a cup when it should, and that the screen shows the right routes, marks and score.
+
 **The water,** on any land:
 - From any cell it runs from neighbor to neighbor to the map's edge. It never comes back to a cell, and its level never rises.
 - On the map's edge it leaves the map, even if the ground slopes inland. Anywhere else it takes the steepest way down. Of equal ways it takes the one that's nearer a way off its flat, and then the first in the order N, E, S, W, NE, SE, SW, NW.
-- A tie is found at a cell just when another way down is as steep as the one that the water takes, and the direction that's given for it is the water's own.
+- A cell counts as a tie exactly when another way down is as steep as the water's. The direction that's given for a tie is the one that the water takes.
 - A hollow fills just to its lowest rim. Every way out crosses ground that's at least as high as the water, and the water's own way crosses none that's higher.
-- Every cup, and each drop of the storm, is given those same routes. So a cell's verdict never contradicts a cup, whether you pour it before the storm or after.
+- Every cup, and each drop of the storm, is given those same routes. So what the storm finds about a cell never contradicts a cup, whether you pour it before the storm or after.
 
 **The rope and the score:**
 - A stretch of rope has no gaps or detours, and stays within half a cell of the straight line.
 - A closed loop covers just the stretches from the gauge to each flag in turn, and back. It encloses exactly the land that they cover or fence in.
 - The three counts are exact. The match is rounded down, and is 100% only when nothing is wrong or missed.
 
-**Your survey:**
-- Before the storm, you can't test more cells than you have cups, or have more flags standing and in your hand than the bundle holds. Short of a new try, no move gives a cup back, or changes a loop that's closed.
+**Your survey,** which is your place, flags and cups on one try:
+- Before the storm, pouring on a cell that you haven't tested costs a cup, and is refused if you have none left.
+- You never have more flags standing and in your hand than the bundle holds.
+- Until you start a new try, no move gives a cup back, or changes a loop that's closed.
 - You can't see the answer, retry, mend or go on to the next hills until your loop is closed.
 - Going back is refused just when your loop is open and you have a flag out or have spent a cup. Your survey then stays as it was.
-- Going back takes you to the number that's one lower, and going on to the one that's higher, with 0 following 4294967295. You arrive with the survey that you'd have if you had started there, on the same land and with the same gauge.
+- Going back takes you to the hills whose number is one lower, and going on to those one higher. The numbers wrap around between 4294967295 and 0. You get the same land, gauge and survey as if you had started the program there.
 - Any try on hills where you've had a score in this run counts as a retry, even if you've been to other hills since. No other try does.
 - No flag stands on the gauge, or on the cell of the one before it.
-- A step, planting, grab, setting down, removal, undo, cup or closing is refused just when the rules say so, and then it leaves your survey as it was.
+- A step, planting, grab, setting down, removal, undo, cup or closing is refused exactly when it breaks a rule, as given here and in NOTES.md. Your survey then stays as it was.
 - A stream is wherever enough rain has gathered, and the gauge is on dry ground.
 
 **Reworking and mending:**
@@ -61,7 +65,7 @@ The ground under the rope counts as enclosed. The storm turns land blue if you e
 
 **The view** is never set to shaded hills on a terminal that reports fewer than 256 colors. A switch of view is refused just on those.
 
-The proofs stop short of the screen: they cover the routes, verdicts, marks and score that it's given, and not what it draws or which move a key makes. They take the grid's definitions of an edge and a neighbor as given, and don't rule out a crash in the rest of the program.
+The proofs take the grid's definitions of an edge and a neighbor as given, and don't rule out a crash in the rest of the program.
 
 ## What's checked at run time
 Before any hills are offered, the program checks the size of their catchment, and finds a loop that encloses it exactly and that the rules allow you to plant. If it can't, it makes other hills. It's proved that no hills skip those checks, and that you can then walk that loop with no move refused and score 100%.
@@ -71,5 +75,6 @@ Before any hills are offered, the program checks the size of their catchment, an
 - That numbered hills stay the same. The heights and gauges of hills 0 to 99, 9999 and 4294967295 are pinned.
 - The numbers in the rules: 30 flags, 10 cups, two flags to close a loop, 14 cells to a stream, and 130 to 240 to a catchment.
 - That a rope lies on the same cells whichever way you walk it.
-- Which stretches count as laid rope for `g`, such as the one back to the gauge while you mend, and that `r`, `n` and `p` leave no flags and nothing to undo. Random reworking is compared with a plain model of the rules.
+- That a try starts at the gauge, with all your flags and cups and nothing to undo, both at first and after `r`, `n` or `p`.
+- Which stretches count as laid rope for `g`, such as the one back to the gauge while you mend. Random reworking is compared with a plain model of the rules.
 - The keys, and all that's drawn or printed. That includes the relief in full color and in 256, the rope, a carried flag, the storm's colors, how well its marks read while you mend, the sidebar, the briefing's rules, a cup's words, the `(retry)` on a score, and how cups and the storm move a step at a time and when each cell gets its color.
