@@ -364,3 +364,45 @@ test "hills that she passed through without a storm are still a first try" {
     "Hills 1: 11 correctly enclosed, 1 wrongly enclosed, 201 missed. Match: 5%\n"
   )
 }
+
+// All that the program printed once it had given the terminal back.
+fn printout() -> Text {
+  (Stdout.out.cut_bytes("\x1b[?1049l").1 else panic("it kept the screen")).utf8_lossy()
+}
+
+const small_loop_on_42 =
+  "Hills 42: 32 correctly enclosed, 0 wrongly enclosed, 135 missed. Match: 19%"
+
+test "a score is printed though she has gone on to another try" {
+  run_as_written()
+  Env.arguments = ["42"]
+  type_slowly(["{briefing}{small_loop_from((5, 2))}", each("n", "p", "r", "m"), "q"])
+  expect main() == 0 and printout() == "{small_loop_on_42}\n"
+}
+
+test "each loop is printed in its turn, with its own hills and its own (retry)" {
+  run_as_written()
+  Env.arguments = ["42"]
+  (on_42, on_41) = (small_loop_from((5, 2)), small_loop_from((21, 2)))
+  type_slowly(["{briefing}{on_42}", "p{on_41}", "n{on_42}", "rq"])
+  expect main() == 0
+  expect printout() == """
+    {small_loop_on_42}
+    Hills 41: 24 correctly enclosed, 10 wrongly enclosed, 154 missed. Match: 12%
+    {small_loop_on_42} (retry)
+
+    """
+}
+
+test "Ctrl-C in a mended loop's storm prints that loop and the one before" {
+  run_as_written()
+  Env.arguments = ["1"]
+  type_slowly(["{briefing}{loop_on_hills_1}", "muu{four_flags}77hhhhh\r"])
+  Stdin.after(22s, "\x03")
+  expect main() == 130 and last_screen().text().contains("skip the storm")
+  expect printout() == """
+    Hills 1: 11 correctly enclosed, 1 wrongly enclosed, 201 missed. Match: 5%
+    Hills 1: 180 correctly enclosed, 35 wrongly enclosed, 32 missed. Match: 72% (retry)
+
+    """
+}
