@@ -406,3 +406,60 @@ test "Ctrl-C in a mended loop's storm prints that loop and the one before" {
 
     """
 }
+
+// The line for `any_loop` on these hills, counted from their routes. Its rope fences in nothing.
+fn line_for_any_loop(hills: u32, is_retry: Bool) -> Text {
+  place = site.Site.new(hills)
+  catchment = grid.all_cells.filter(cell => place.drainage.route(cell).has(place.gauge))
+  roped = [0, grid.columns, grid.columns + 1].map(offset => place.gauge + offset)
+  correct = catchment.count(cell => roped.has(cell))
+  (wrong, missed) = (roped.size - correct, catchment.size - correct)
+  counts = "{correct} correctly enclosed, {wrong} wrongly enclosed, {missed} missed"
+  mark = if is_retry { " (retry)" } else { "" }
+  "Hills {hills}: {counts}. Match: {100 * correct / (correct + wrong + missed)}%{mark}\n"
+}
+
+// What she does between closing her last loop and the program's end.
+table Parting  | keys: List<Text> {
+  in_storm     | []
+  with_score   | ["\x1b"]
+  closes_again | ["\x1b", "\r"]
+  in_briefing  | ["\x1b", "?"]
+  retrying     | ["\x1b", "rjflf7"]
+  mending      | ["\x1b", "m"]
+  gone_on      | ["\x1b", "n"]
+  gone_back    | ["\x1b", "pc"]
+}
+
+type Exit = quit | ctrl_c | signal
+
+test "however a run goes and ends, it prints each loop that she closed, once and in order" (
+  first: u32,
+  rounds: Rounds,
+  parting: Parting,
+  exit: Exit,
+) {
+  set_time_limit(120s)
+  run_as_written()
+  Env.arguments = ["{first}"]
+  var turns: List<Text> = ["{briefing}{any_loop}"], hills = first, seen = Set<u32>()
+  var lines = line_for_any_loop(first, false)
+  for round in rounds {
+    turns.append(["\x1b", "{round.aside.keys}{round.next_try.keys}"])
+    seen.add(hills)
+    hills +%= u32.wrap(round.next_try.hills_on)
+    lines.add(line_for_any_loop(hills, seen.has(hills)))
+  }
+
+  turns.extend(parting.keys)
+  for i, keys in turns { Stdin.after(1s + 100ms * i, keys) }
+  end = 1s + 100ms * turns.size
+  match exit {
+    :quit => Stdin.after(end, "q")
+    :ctrl_c => Stdin.after(end, "\x03")
+    :signal => Signals.after(end, :term)
+  }
+
+  _ = main()
+  expect printout() == lines
+}
