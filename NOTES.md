@@ -18,6 +18,7 @@ None.
 12. A storm's marks never show before the storm of a first try.
 13. Hills have the same land and the same gauge, whether I reach them by their number, by `n` or by `p`.
 14. `p` never throws away an open loop that has a flag in it, or that I've spent a cup on.
+15. Every loop that I close is printed once when I quit.
 
 ## Other rules
 - Water runs to the steepest of a cell's eight neighbors, where a diagonal is √2 times as far. Equal slopes go to the neighbor that's nearer a way off its flat, and then in the order N, E, S, W, NE, SE, SW, NW.

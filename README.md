@@ -8,7 +8,7 @@ A field exercise for geography students, in the terminal. A catchment is all the
     tmp/main       # random hills
     tmp/main 42    # hills number 42, which are the same for everyone
 
-It needs a terminal of at least 80 by 24. When you quit, it prints your own loop's score, if you closed it and haven't retried or left those hills since.
+It needs a terminal of at least 80 by 24. When it ends, even by Ctrl-C, it prints a line with the hills and the score of each loop that you closed, in the order that you closed them.
 
 Once you've closed a loop on some hills, any later score on them ends in `(retry)`, on the screen and as printed. That's so after `r` or `m`, and if you leave and come back by `p` or `n`. Nothing is saved, so starting the program again forgets a retry.
 

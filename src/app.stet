@@ -22,6 +22,9 @@ pub type Notice =
 // A cup whose water is still running, and how far along its route it has come.
 pub data Pouring { cup: Cup, step: Size = 0 }
 
+// A loop that she closed, as she hands it in.
+pub data ClosedLoop { seed: u32, score: Score, is_retry: Bool }
+
 // How the land is drawn. Digits work on any terminal, and for any eyes.
 pub type Look = shaded | digits
 
@@ -36,8 +39,8 @@ pub type App {
   pub readonly survey: Survey,
   // Whether an earlier storm has shown her these hills' catchment.
   pub readonly is_retry: Bool = false,
-  // The numbers of all the hills where she has closed a loop in this run.
-  scored_hills: Set<u32> = Set(),
+  // Every loop that she has closed in this run, oldest first.
+  pub readonly closed_loops: List<ClosedLoop> = [],
   pub readonly relief: Frozen<Relief>,
   pub readonly notice: Notice? = none,
   pub readonly pouring: Pouring? = none,
@@ -75,19 +78,27 @@ pub type App {
   // However she reached these hills, they're the ones that their number makes.
   claim identical(@survey.site, Site.new(@survey.site.seed))
   // Whatever follows a score on the same hills is a retry, however much later, and nothing else is.
-  claim @scored_hills.has(@survey.site.seed) == (@is_retry or @survey.outcome is not none)
+  claim (any closed in @closed_loops { closed.seed == @survey.site.seed })
+    == (@is_retry or @survey.outcome is not none)
   claim every method { @survey.outcome is none or @is_retry == old @is_retry }
+  // Closing a loop adds it to her list, and nothing else changes that list.
   claim every method {
-    every seed: u32 {
-      @scored_hills.has(seed)
-        == ((old @scored_hills).has(seed)
-          or (seed == @survey.site.seed and @survey.outcome is not none))
+    if old @survey.outcome is none and @survey.outcome is some(outcome) {
+      @closed_loops
+        == old @closed_loops
+          + [ClosedLoop { seed: @survey.site.seed, score: outcome.score, is_retry: @is_retry }]
+    } else {
+      @closed_loops == old @closed_loops
     }
+  }
+  // In what she hands in, just the first loop on any hills counts as a first try.
+  claim every i in 0..@closed_loops.size {
+    @closed_loops[i].is_retry == any j in 0..i { @closed_loops[j].seed == @closed_loops[i].seed }
   }
 
 pub fn App.new(seed: u32, palette: ColorSupport) -> App {
   claim result.survey.site.seed == seed and not result.is_retry
-  claim result.palette == palette and result.scored_hills.is_empty()
+  claim result.palette == palette and result.closed_loops.is_empty()
 
   site = Site.new(seed)
   look: Look = if can_shade(palette) { :shaded } else { :digits }
@@ -203,7 +214,13 @@ pub fn App.close_loop(edit self) {
     return
   }
 
-  @scored_hills.add(@survey.site.seed)
+  outcome = @survey.outcome else panic("a closed loop has been scored")
+  @closed_loops.push(ClosedLoop {
+    seed: @survey.site.seed,
+    score: outcome.score,
+    is_retry: @is_retry,
+  })
+
   @pouring = none
   @storm = Storm.new(@survey.site)
 }
@@ -231,8 +248,8 @@ pub fn App.toggle_answer(edit self) {
 
 // A new try, from the gauge of the hills with this number.
 fn App.afresh_on(take self, seed: u32) -> App {
-  is_retry = @scored_hills.has(seed)
-  App { ..App.new(seed, @palette), look: @look, is_retry, scored_hills: @scored_hills }
+  is_retry = @closed_loops.any(closed => closed.seed == seed)
+  App { ..App.new(seed, @palette), look: @look, is_retry, closed_loops: @closed_loops }
 }
 
 pub fn App.try_again(edit self) {
@@ -256,14 +273,14 @@ pub fn App.mend(edit self) {
     relief: @relief,
     survey: @survey.reopened(),
     is_retry: true,
-    scored_hills: @scored_hills,
+    closed_loops: @closed_loops,
   }
 }
 
 // The hills go on in order, so a class that starts together stays together.
 pub fn App.next_hills(edit self) {
   proved require @survey.outcome is not none
-  claim @is_retry == (old @scored_hills).has(@survey.site.seed)
+  claim @is_retry == any closed in old @closed_loops { closed.seed == @survey.site.seed }
   claim @survey.site.seed == (Int(old @survey.site.seed) + 1) % (1 << 32)
   claim identical(@survey, Survey.new(@survey.site))
 

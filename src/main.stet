@@ -47,8 +47,8 @@ fn main() -> u8 {
   }
 
   // The screen is gone by now, so this leaves her something to hand in.
-  if app.survey.outcome is some(outcome) {
-    Console.print("Hills {app.survey.site.seed}: {messages.summary(outcome.score, app.is_retry)}")
+  for closed in app.closed_loops {
+    Console.print("Hills {closed.seed}: {messages.summary(closed.score, closed.is_retry)}")
   }
 
   match ending {

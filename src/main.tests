@@ -148,17 +148,12 @@ test "a score is marked wherever it shows, just if she has seen those hills' sto
   if last is some(:nothing) { expect lines[21].ends_with(ending) }
 }
 
-test "no score is printed for a loop that's open, or that she has left behind" {
+test "no score is printed for a loop that's open" {
   run_as_written()
   Env.arguments = ["1"]
   Stdin.after(1s, "{briefing}jflf7")
-  if each(true, false) {
-    Stdin.after(2s, "\r")
-    Stdin.after(20s, each("r", "m"))
-  }
-
   Stdin.after(30s, "q")
-  expect main() == 0 and not Stdout.out.contains("Hills 1:")
+  expect main() == 0 and printout() == ""
 }
 
 test "random hills have a number below 10000" {
@@ -332,16 +327,14 @@ test "a score on the previous hills is printed with their number, as a first try
   expect main() == 0 and Stdout.out.ends_with(printed)
 }
 
-test "nothing is printed after p, until she closes a loop" {
+test "p adds nothing to what's printed, and takes nothing away" {
   run_as_written()
   Env.arguments = ["3"]
   gauge = site.Site.new(3).gauge
-  (key, printed) = each(
-    ("", "Hills 3: 18 correctly enclosed, 0 wrongly enclosed, 214 missed. Match: 7%\n"),
-    ("p", ""),
-  )
+  key = each("", "p")
   type_slowly(["{briefing}{small_loop_from((grid.column(gauge), grid.row(gauge)))}", key, "q"])
-  expect main() == 0 and Stdout.out.cut_bytes("\x1b[?1049l").1 == printed.bytes
+  expect main() == 0
+  expect printout() == "Hills 3: 18 correctly enclosed, 0 wrongly enclosed, 214 missed. Match: 7%\n"
 }
 
 test "seeing the answer, leaving and coming back doesn't make a first try" {
