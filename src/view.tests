@@ -1001,6 +1001,33 @@ test "a learner who follows the briefing can tell where any cell drains" (seed: 
   }
 }
 
+test "the briefing says that a flat is crossed in the fewest steps, and that 1.4 is for steepness" {
+  var player = Player.new()
+  player.press("?")
+  expect player.briefing()
+    .contains("on a flat or pond, \"nearest\" means the fewest steps, with a diagonal as one step.")
+  expect player.briefing().contains("The 1.4 is only for steepness")
+}
+
+test "a cup crosses a flat or pond in the fewest steps, though another way off is closer" {
+  (seed, start, words) = each(
+    (
+      u32(893),
+      [cell_at(2, 10), cell_at(2, 11), cell_at(3, 12)],
+      "Yes: that water ran past the gauge, so the spot is in the catchment. On flat ground it took the fewest steps to a way off.",
+    ),
+    (
+      u32(4329),
+      [cell_at(16, 7), cell_at(17, 6), cell_at(18, 5)],
+      "No: that water left the map without passing the gauge, so the spot is outside. On the way it filled a hollow, and spilled over the lowest rim.",
+    ),
+  )
+  var player = Player.new(seed)
+  player.press_at(start[0], "c")
+  player.wait_for_water()
+  expect player.app.survey.cups[0].route.first_items(3) == start and player.message() == words
+}
+
 test "q quits from the briefing" {
   var player = Player.new()
   player.press(each("?q", "?\rq"))
