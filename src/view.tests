@@ -974,6 +974,34 @@ test "the key row gives each key that she can use, in 80 columns" {
   }
 }
 
+// How far each cell is from a way off its flat or pond, if a diagonal step has this length. It goes
+// by the sidebar's heights alone, and never asks where the water runs.
+fn distances_off_flat(site: Site, diagonal: F64) -> List<F64> {
+  levels = grid.all_cells.map(cell => site.drainage.level(cell))
+  var pending = grid.all_cells.filter(cell => Direction.all.any(way => {
+    if grid.neighbor(cell, way) is some(next) { levels[next] < levels[cell] } else { true }
+  }))
+
+  var distances = List.filled(grid.cell_count, F64.infinity())
+  for way_off in pending { distances[way_off] = 0.0 }
+  while pending.pop() is some(cell) {
+    for way in Direction.all {
+      next = grid.neighbor(cell, way) else continue
+      distance = distances[cell] + step_length(way, diagonal)
+      if levels[next] == levels[cell] and distance < distances[next] {
+        distances[next] = distance
+        pending.push(next)
+      }
+    }
+  }
+
+  distances
+}
+
+fn step_length(way: Direction, diagonal: F64) -> F64 {
+  if way.dx != 0 and way.dy != 0 { diagonal } else { 1.0 }
+}
+
 // She only knows the rules that she finds in the briefing. They have to leave her one way to pick.
 test "a learner who follows the briefing can tell where any cell drains" (seed: u32) {
   var player = Player.new(seed)
@@ -981,19 +1009,22 @@ test "a learner who follows the briefing can tell where any cell drains" (seed: 
   rules = player.briefing()
   diagonal = if rules.contains("√2") { 2.0.sqrt() } else { 1.0 }
   knows_of_flats = rules.contains("nearest a way off its flat or pond")
+  diagonal_on_flat = if rules.contains("with a diagonal as one step") { 1.0 } else { diagonal }
   order = (rules.cut_text("the first of ").1 else "").cut('.').0.split_text(", ").list()
 
   land = player.app.survey.site.drainage
+  off_flat = distances_off_flat(player.app.survey.site, diagonal_on_flat)
   for cell in grid.all_cells {
     if grid.is_on_edge(cell) { continue }
     ranked = Direction.all
       .map(way => {
         next = grid.neighbor(cell, way) else panic("an inland cell has all eight neighbors")
-        length = if way.dx != 0 and way.dy != 0 { diagonal } else { 1.0 }
-        rise = F64(land.level(next) - land.level(cell)) / length
-        on_flat = land.route(next).count(other => land.level(other) == land.level(next))
+        rise = F64(land.level(next) - land.level(cell)) / step_length(way, diagonal)
         letters = ["N", "", "S"][way.dy + 1] + ["W", "", "E"][way.dx + 1]
-        ((rise, if knows_of_flats { on_flat } else { 0 }, order.find(letters) else 0), next)
+        (
+          (rise, if knows_of_flats { off_flat[next] } else { 0.0 }, order.find(letters) else 0),
+          next,
+        )
       })
       .sorted_by(choice => choice.0)
 
