@@ -21,7 +21,7 @@ None.
 15. Every loop that I close is printed once when I quit.
 
 ## Other rules
-- Water runs to the steepest of a cell's eight neighbors, where a diagonal is √2 times as far. Equal slopes go to the neighbor that's nearer a way off its flat, and then in the order N, E, S, W, NE, SE, SW, NW.
+- Water runs to the steepest of a cell's eight neighbors, where a diagonal is √2 times as far. Equal slopes go to the neighbor that's fewer steps from a way off its flat or pond, with a diagonal as one step, and then in the order N, E, S, W, NE, SE, SW, NW.
 - A hollow shows as a pond, and the sidebar gives its water level with a `~`. Lower neighbors are dimmed there.
 - A stream shows where the rain of at least 14 cells has gathered, even on the map's edge.
 - The gauge is on dry ground, and its catchment has 130 to 240 cells, counting its own.

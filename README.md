@@ -34,7 +34,7 @@ The proofs cover the water, the rope, the score and the rules of each move. They
 
 **The water,** on any land:
 - From any cell it runs from neighbor to neighbor to the map's edge. It never comes back to a cell, and its level never rises.
-- On the map's edge it leaves the map, even if the ground slopes inland. Anywhere else it takes the steepest way down. Of equal ways it takes the one that's nearer a way off its flat, and then the first in the order N, E, S, W, NE, SE, SW, NW.
+- On the map's edge it leaves the map, even if the ground slopes inland. Anywhere else it takes the steepest way down. Of equal ways it takes the one that's fewer steps from a way off its flat, with a diagonal as one step, and then the first in the order N, E, S, W, NE, SE, SW, NW.
 - A cell counts as a tie exactly when another way down is as steep as the water's. The direction that's given for a tie is the one that the water takes.
 - A hollow fills just to its lowest rim. Every way out crosses ground that's at least as high as the water, and the water's own way crosses none that's higher.
 - Every cup, and each drop of the storm, is given those same routes. So what the storm finds about a cell never contradicts a cup, whether you pour it before the storm or after.

@@ -31,7 +31,10 @@ fn rules() {
     "Water takes the steepest way down. It crosses a flat toward the nearest way off, and fills a hollow until it spills over the lowest rim. Rain on the map's edge always runs off it, whatever the slope."
   )
   ui.text(
-    "A diagonal step is about 1.4 times as long (√2), so the same drop is less steep that way. In a tie, water goes to the spot that's nearest a way off its flat or pond (a slope is already off), and if that's a tie too, to the first of N, E, S, W, NE, SE, SW, NW."
+    "A diagonal step is about 1.4 times as long (√2), so the same drop is less steep that way. The 1.4 is only for steepness: on a flat or pond, \"nearest\" means the fewest steps, with a diagonal as one step."
+  )
+  ui.text(
+    "In a tie, water goes to the spot that's nearest a way off its flat or pond (a slope is already off), and if that's a tie too, to the first of N, E, S, W, NE, SE, SW, NW."
   )
 }
 

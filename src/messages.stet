@@ -69,7 +69,7 @@ fn describe_cup(cup: Cup, survey: Survey) -> Text {
   } else if before_gauge.any(cell => drainage.is_pond(cell)) {
     "{verdict} On the way it filled a hollow, and spilled over the lowest rim."
   } else if before_gauge.any(cell => drainage.is_flat(cell)) {
-    "{verdict} On flat ground it made for the nearest way down."
+    "{verdict} On flat ground it took the fewest steps to a way off."
   } else {
     verdict
   }

@@ -48,7 +48,7 @@ test "a cup's remark is true of its route, and tells of any tie at its start" (s
     } else if any i in 0..steps { land.level(route[i]) > land.heights[route[i]] } {
       " On the way it filled a hollow, and spilled over the lowest rim."
     } else if any i in 0..steps { land.level(route[i]) == land.level(route[i + 1]) } {
-      " On flat ground it made for the nearest way down."
+      " On flat ground it took the fewest steps to a way off."
     } else {
       ""
     }
