@@ -456,3 +456,19 @@ test "however a run goes and ends, it prints each loop that she closed, once and
   _ = main()
   expect printout() == lines
 }
+
+test "going back and on before any storm uses up no first try, and prints nothing of its own" {
+  run_as_written()
+  (start, keys, printed): (Text, Text, Text) = each(
+    (
+      "0",
+      "plllnnn{small_loop_from((2, 13))}",
+      "Hills 2: 21 correctly enclosed, 0 wrongly enclosed, 152 missed. Match: 12%\n",
+    ),
+    ("42", "pn{small_loop_from((5, 2))}", "{small_loop_on_42}\n"),
+    ("42", "33333jjjfnucn", ""),
+  )
+  Env.arguments = [start]
+  type_slowly(["{briefing}{keys}", "q"])
+  expect main() == 0 and printout() == printed
+}

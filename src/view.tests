@@ -1776,3 +1776,28 @@ test "hills are the same by their number, by n and by p" (seed: u32) {
     expect player.characters() == by_number.characters()
   }
 }
+
+test "n takes back one p too many, and goes on though she has walked about" {
+  var player = Player.new(0)
+  player.press("pllln")
+  expect player.is_at(0, 2, 16) and player.characters() == Player.new(0).characters()
+  player.press("nn")
+  expect player.is_at(2, 2, 13)
+}
+
+test "n is refused while she has a flag out, even in her hand, or has spent a cup" {
+  for_flags = "Going on to the next hills would throw away your flags. First close your loop, or return them all to the bundle."
+  for_cup =
+    "You've spent a cup on this loop, and going on would throw it away. Close your loop first."
+  var player = Player.new(42)
+  player.press_at(cell_at(10, 10), "fn")
+  expect player.message() == for_flags and player.flags_shown() == Set.of([cell_at(10, 10)])
+  player.press("gn")
+  expect player.message() == for_flags and player.sees("g/f/Space set down")
+  player.press("\x1b")
+  player.press("ucn")
+  expect player.message() == for_cup and player.app.pouring is not none
+  player.wait_for_water()
+  player.press("n")
+  expect player.message() == for_cup and player.sees("Cups left  9") and player.is_at(42, 10, 10)
+}
