@@ -1801,3 +1801,59 @@ test "n is refused while she has a flag out, even in her hand, or has spent a cu
   player.press("n")
   expect player.message() == for_cup and player.sees("Cups left  9") and player.is_at(42, 10, 10)
 }
+
+// Things that she does by the gauge. Each leaves her standing on it.
+table Deed   | keys: Str {
+  plant      | "jfk"
+  grab       | "jgk"
+  remove     | "jdk"
+  undo       | "u"
+  pour       | "c"
+  close_loop | "jflf7\r"
+  score      | "jflf7\r\x1b"
+  mend       | "m"
+  escape     | "\x1b"
+  help       | "?"
+  go_back    | "p"
+}
+
+type Deeds = List<Deed> where it.size <= 10
+
+table Exit | key: Str | way_back: Str | hills_on: Int | words: Str {
+  on       | "n"      | "p"           | 1             | "going on"
+  back     | "p"      | "n"           | -1            | "going back"
+}
+
+// What the key has to do is judged by the screen that she pressed it on.
+fn Player.check_exit(self, exit: Exit) {
+  hills = @app.survey.site.seed +% u32.wrap(exit.hills_on)
+  var after = copy self
+  after.press(exit.key)
+  if @sees("skip the storm") or @sees("Press Enter to go on") {
+    expect after.app == @app
+  } else if @sees("Match") or (@sees("Flags left 30") and @sees("Cups left  10")) {
+    expect after.app.survey.site.seed == hills
+    expect after.frame.text() == Player.new(hills).frame.text()
+    after.press(exit.way_back)
+    expect after.app.survey.site == @app.survey.site
+  } else {
+    expect after.app.survey == @app.survey and after.app.pouring == @app.pouring
+    words = after.message().lower_ascii()
+    expect words.contains("would throw") and words.contains("spent a cup") != @sees("Cups left  10")
+    expect Exit.all.all(other => words.contains(other.words) == (other == exit))
+  }
+}
+
+test "whatever she has done, n and p either take her where she can come back from, or say why not" (
+  seed: u32,
+  deeds: Deeds,
+  exit: Exit,
+) {
+  set_time_limit(120s)
+  var player = Player.new(seed)
+  player.check_exit(exit)
+  for deed in deeds {
+    player.press(deed.keys)
+    player.check_exit(exit)
+  }
+}
