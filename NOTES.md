@@ -17,7 +17,7 @@ None.
 11. Undoing a change, or cancelling a grab, gives back exactly the flags that I had, in their order.
 12. A storm's marks never show before the storm of a first try.
 13. Hills have the same land and the same gauge, whether I reach them by their number, by `n` or by `p`.
-14. `p` never throws away an open loop that has a flag in it, or that I've spent a cup on.
+14. Neither `n` nor `p` throws away an open loop that has a flag in it, or that I've spent a cup on.
 15. Every loop that I close is printed once when I quit.
 
 ## Other rules
@@ -37,7 +37,7 @@ None.
 - Undoing goes all the way back to the start, and never moves her or returns a cup. A cancelled grab, or a standing flag that's set down where it stood, is no change.
 - After the storm, `f`, `g`, `d` and `u` are refused.
 - `m` works wherever `r` does, and gives fresh cups. She stays where she is, with her own flags and all that she could undo. `r`, `n` and `p` start her at the gauge in the same view, with all her flags and cups, no marks and nothing to undo.
-- On an open loop, `p` goes just by "Flags left" and "Cups left". So it works once she has pulled up every flag, even while she mends, and whatever she could undo. Otherwise its refusal speaks of a spent cup if there is one, and else of her flags.
+- On an open loop, `n` and `p` go just by "Flags left" and "Cups left". So they work once she has pulled up every flag, even while she mends, and whatever she could undo. Otherwise the refusal speaks of going on for `n` and of going back for `p`, and of a spent cup if there is one, or else of her flags.
 - Any try on hills where she has closed a loop earlier in this run is a retry, even if she left them and came back by `p` or `n`. Hills that she only walked about on are still a first try.
 - While she mends, the rope is laid on from the last flag to the gauge, and that stretch can be grabbed too. No loose end trails her, and `f` still adds a last flag.
 - While she mends, the hills have their ordinary colors, with the last storm's `x` and `+` easy to read on them in every view. A cup's trail or letter covers those.

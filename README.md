@@ -21,9 +21,9 @@ Once you've closed a loop on some hills, any later score on them ends in `(retry
 | `u`, Backspace | Undo your latest planting, move, addition or removal. |
 | `c` | Pour a test cup where you stand. It leaves a `Y` if it ran past the gauge, and an `N` if not. If the steepest ways down were tied there, it says which it took. |
 | Enter | Back at the gauge, close your loop and call the storm. Esc skips to the score. |
-| `a`, `r`, `n` | After the storm: show a perfect loop, retry these hills, or go on to the next. |
+| `a`, `r` | After the storm: show a perfect loop, or retry these hills. |
 | `m` | After the storm: mend your loop. It's a retry that keeps your flags, and each `x` and `+` until you've put it right. |
-| `p` | Go back to the hills whose number is one lower. It works after the storm, and before it while you have all 30 flags and 10 cups. |
+| `n`, `p` | Go on to the hills whose number is one higher, or back to those one lower. They work after the storm, and before it while you have all 30 flags and 10 cups. |
 | `v` | Switch between shaded hills and height digits. With fewer than 256 colors, or under NO_COLOR, the map is always digits, and `v` is refused. |
 | `?`, `q` | Help, quit. |
 
@@ -48,8 +48,8 @@ The proofs cover the water, the rope, the score and the rules of each move. They
 - Before the storm, pouring on a cell that you haven't tested costs a cup, and is refused if you have none left.
 - You never have more flags standing and in your hand than the bundle holds.
 - Until you start a new try, no move gives a cup back, or changes a loop that's closed.
-- You can't see the answer, retry, mend or go on to the next hills until your loop is closed.
-- Going back is refused just when your loop is open and you have a flag out or have spent a cup. Your survey then stays as it was.
+- You can't see the answer, retry or mend until your loop is closed.
+- Going on or back is refused just when your loop is open and you have a flag out or have spent a cup. Your survey then stays as it was.
 - Going back takes you to the hills whose number is one lower, and going on to those one higher. The numbers wrap around between 4294967295 and 0. You get the same land, gauge and survey as if you had started the program there.
 - Any try on hills where you've had a score in this run counts as a retry, even if you've been to other hills since. No other try does.
 - No flag stands on the gauge, or on the cell of the one before it.

@@ -279,10 +279,19 @@ pub fn App.mend(edit self) {
 
 // The hills go on in order, so a class that starts together stays together.
 pub fn App.next_hills(edit self) {
-  proved require @survey.outcome is not none
-  claim @is_retry == any closed in old @closed_loops { closed.seed == @survey.site.seed }
-  claim @survey.site.seed == (Int(old @survey.site.seed) + 1) % (1 << 32)
-  claim identical(@survey, Survey.new(@survey.site))
+  claim @is_refused() == (old @survey.outcome is none and not (old @survey).is_untouched())
+  claim if @is_refused() {
+    identical(self, App { ..old self, notice: @notice })
+  } else {
+    @survey.site.seed == (Int(old @survey.site.seed) + 1) % (1 << 32)
+      and identical(@survey, Survey.new(@survey.site))
+      and @is_retry == any closed in old @closed_loops { closed.seed == @survey.site.seed }
+  }
+
+  if @survey.reason_not_to_leave(:going_on) is some(refusal) {
+    @notice = :refused(refusal)
+    return
+  }
 
   self = @afresh_on(@survey.site.seed +% 1)
 }
@@ -298,7 +307,7 @@ pub fn App.previous_hills(edit self) {
       and @briefing is none
   }
 
-  if @survey.reason_not_to_leave() is some(refusal) {
+  if @survey.reason_not_to_leave(:going_back) is some(refusal) {
     @notice = :refused(refusal)
     return
   }

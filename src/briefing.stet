@@ -52,8 +52,8 @@ fn keys() {
   key("u or Backspace", "undo your latest planting, move, addition or removal")
   key("m", "after the storm, mend your loop as a retry; each")
   key("", "x (wrong) and + (missed) stays until you mend it")
-  key("p", "go back to the previous hills, after the storm")
-  key("", "or while you have all your flags and cups")
+  key("n, p", "go on to the next hills, or back to the previous,")
+  key("", "after the storm or if you have all your flags and cups")
   ui.label("")
   key("v", "switch between shaded hills and height digits")
   key("?", "read this again")

@@ -76,21 +76,23 @@ fn describe_cup(cup: Cup, survey: Survey) -> Text {
 }
 
 table explain(refusal: Refusal) -> Str {
-  :edge_of_map          => "That's the edge of the map."
-  :loop_is_closed       => "Your loop is closed, and the storm has judged it."
-  :out_of_flags         => "Your bundle is empty. Pull up a flag, or walk back to the gauge and close the loop."
-  :rope_is_tied_here    => "The rope is already tied here. Walk on to plant the next flag."
-  :no_flag_planted      => "You haven't planted a flag."
-  :no_flag_here         => "There's no flag here to remove."
-  :neighbors_would_meet => "Removing this flag would leave two in a row on one spot. Remove one of those first."
-  :nothing_to_grab      => "There's nothing to grab here. Stand on a flag, or on rope that's laid (●)."
-  :gauge_is_fixed       => "The gauge can't be moved. Stand on a flag or on the rope to grab it."
-  :hands_are_full       => "You're carrying a flag. First set it down with g, f or Space, or cancel with Esc."
-  :hands_are_empty      => "You aren't carrying a flag."
-  :cannot_set_down_here => "A flag can't stand on the gauge, or on the flag just before or after it. Walk on to set it down, or cancel with Esc."
-  :out_of_cups          => "You have no cups left. The heights around you show which way is down."
-  :away_from_gauge      => "Walk back to the gauge (G) to close your loop."
-  :too_few_flags        => "Plant at least two flags before you close your loop."
-  :would_lose_cups      => "You've spent a cup on this loop, and going back would throw it away. Close your loop first."
-  :would_lose_flags     => "Going back would throw away your flags. First close your loop, or put them all back in the bundle."
+  :edge_of_map                   => "That's the edge of the map."
+  :loop_is_closed                => "Your loop is closed, and the storm has judged it."
+  :out_of_flags                  => "Your bundle is empty. Pull up a flag, or walk back to the gauge and close the loop."
+  :rope_is_tied_here             => "The rope is already tied here. Walk on to plant the next flag."
+  :no_flag_planted               => "You haven't planted a flag."
+  :no_flag_here                  => "There's no flag here to remove."
+  :neighbors_would_meet          => "Removing this flag would leave two in a row on one spot. Remove one of those first."
+  :nothing_to_grab               => "There's nothing to grab here. Stand on a flag, or on rope that's laid (●)."
+  :gauge_is_fixed                => "The gauge can't be moved. Stand on a flag or on the rope to grab it."
+  :hands_are_full                => "You're carrying a flag. First set it down with g, f or Space, or cancel with Esc."
+  :hands_are_empty               => "You aren't carrying a flag."
+  :cannot_set_down_here          => "A flag can't stand on the gauge, or on the flag just before or after it. Walk on to set it down, or cancel with Esc."
+  :out_of_cups                   => "You have no cups left. The heights around you show which way is down."
+  :away_from_gauge               => "Walk back to the gauge (G) to close your loop."
+  :too_few_flags                 => "Plant at least two flags before you close your loop."
+  :would_lose_cups(:going_on)    => "You've spent a cup on this loop, and going on would throw it away. Close your loop first."
+  :would_lose_cups(:going_back)  => "You've spent a cup on this loop, and going back would throw it away. Close your loop first."
+  :would_lose_flags(:going_on)   => "Going on to the next hills would throw away your flags. First close your loop, or return them all to the bundle."
+  :would_lose_flags(:going_back) => "Going back would throw away your flags. First close your loop, or put them all back in the bundle."
 }

@@ -24,8 +24,11 @@ pub type Refusal =
   | out_of_cups
   | away_from_gauge
   | too_few_flags
-  | would_lose_cups
-  | would_lose_flags
+  | would_lose_cups(Leaving)
+  | would_lose_flags(Leaving)
+
+// She can leave these hills for the next or for the previous.
+pub type Leaving = going_on | going_back
 
 // Where the water from one cup ran.
 pub data Cup { source: Cell, route: List<Cell>, reaches_gauge: Bool }
@@ -330,10 +333,10 @@ pub spec fn Survey.is_untouched(self) -> Bool {
 
 // She may leave a loop that's closed, or one that has cost her nothing. A spent cup is given as the
 // reason first, since pulling up her flags wouldn't help then.
-pub fn Survey.reason_not_to_leave(self) -> Refusal? {
+pub fn Survey.reason_not_to_leave(self, way: Leaving) -> Refusal? {
   if @outcome is not none { return none }
-  if @cups_left() < cups_in_canteen { return :would_lose_cups }
-  if @flags_left() < flags_in_bundle { :would_lose_flags } else { none }
+  if @cups_left() < cups_in_canteen { return :would_lose_cups(way) }
+  if @flags_left() < flags_in_bundle { :would_lose_flags(way) } else { none }
 }
 
 // While she mends, the last storm's mistakes that her loop would still make if it were closed now.

@@ -127,6 +127,7 @@ fn handle_keys(edit app: App) {
   if ui.is_pressed(:enter) { app.close_loop() }
   if ui.is_pressed(:char('v')) { app.toggle_look() }
   if ui.is_pressed(:char('?')) { app.briefing = :rules }
+  if ui.is_pressed(:char('n')) { app.next_hills() }
   if ui.is_pressed(:char('p')) { app.previous_hills() }
 
   // These wait for the score, so that a stray key can't spoil a loop or throw it away.
@@ -137,8 +138,6 @@ fn handle_keys(edit app: App) {
       app.try_again()
     } else if ui.is_pressed(:char('m')) {
       app.mend()
-    } else if ui.is_pressed(:char('n')) {
-      app.next_hills()
     }
   }
 }

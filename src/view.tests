@@ -876,9 +876,11 @@ test "a retry's widest score fits, under the map and in the sidebar" {
 test "before the storm, nothing gives the answer away or throws her loop away" {
   var player = Player.new()
   player.press("jfj")
-  before = player.frame.text()
-  player.press("armn")
+  (before, survey) = (player.frame.text(), player.app.survey)
+  player.press("arm")
   expect player.frame.text() == before
+  player.press("n")
+  expect player.app.survey == survey and player.sees("throw away your flags")
 }
 
 test "v shows each cell's height as a digit, and that lasts to the next hills" {
@@ -949,7 +951,7 @@ test "the briefing gives the rules for diagonals and ties, and all the rest, in 
     "d remove the flag that you stand on",
     "u or Backspace undo your latest planting, move, addition or removal",
     "m after the storm, mend your loop as a retry",
-    "p go back to the previous hills, after the storm or while you have all your flags and cups",
+    "n, p go on to the next hills, or back to the previous, after the storm or if you have all your flags and cups",
     "c pour one of your 10 test cups where you stand",
     "Enter back at the gauge, close the loop and call the storm",
     "v switch between shaded hills and height digits",
@@ -1327,8 +1329,10 @@ test "m keeps her place, her view and her own flags, and gives her fresh cups" {
 
   // Until the next storm, nothing shows the answer or starts again.
   mending = player.app
-  player.press("armn")
+  player.press("arm")
   expect player.app == mending
+  player.press("n")
+  expect player.app.survey == mending.survey and player.sees("throw away your flags")
 }
 
 test "while she mends, the rope is laid back to the gauge, and f adds a last flag" {
@@ -1703,10 +1707,6 @@ test "before hills 0 come the last, and p goes further back each time" {
   var player = Player.new(0)
   player.press("p")
   expect player.is_at(4294967295, 10, 2)
-  before = player.app
-  player.press("n")
-  expect player.app == before
-
   player.press("p")
   expect player.is_at(4294967294, 2, 12)
   player.walk_loop(small_loop)
@@ -1731,38 +1731,42 @@ test "p is refused while she has a flag out, even in her hand, or has spent a cu
   expect player.sees("spent a cup") and player.sees("Cups left  9") and player.is_at(2, 10, 10)
 }
 
-test "p does nothing in the storm or the briefing, and then keeps her view" {
+test "n and p do nothing in the storm or the briefing, and then keep her view" {
+  (key, hills) = each(("p", u32(2)), ("n", 4))
   var player = Player.new(3)
   player.press("v")
   player.walk_loop(small_loop)
-  player.press("\rp")
+  player.press("\r{key}")
   player.wait_for_water()
   expect player.score_line() == "18 correctly enclosed, 0 wrongly enclosed, 214 missed. Match: 7%"
   for keys in ["?", "\r"] {
     player.press(keys)
     before = player.app
-    player.press("p")
+    player.press(key)
     expect player.app == before and player.sees("Press Enter to go on")
   }
 
-  player.press("\rp")
-  expect player.is_at(2, 2, 13) and player.sees("0 low  9 high") and not player.sees("▀")
+  player.press("\r{key}")
+  expect player.whereabouts() == Player.new(hills).whereabouts()
+  expect player.sees("0 low  9 high") and not player.sees("▀")
   expect player.app.briefing is none
 }
 
-test "while she mends, p is refused until she has pulled up every flag" {
+test "while she mends, n and p are refused until she has pulled up every flag" {
+  (key, hills) = each(("p", u32(1)), ("n", 3))
   var player = Player.new(2)
   player.press("c")
   player.walk_loop(small_loop)
   player.finish()
   expect player.score_line() == "21 correctly enclosed, 0 wrongly enclosed, 152 missed. Match: 12%"
-  player.press("mp")
+  player.press("m{key}")
   expect player.sees("throw away your flags") and player.flags_shown() == Set.of(small_loop)
   expect player.mistakes_shown() == (0, 152)
 
   for flag in small_loop { player.press_at(flag, "d") }
-  player.press("p")
-  expect player.characters() == Player.new(1).characters() and player.app.survey.history.is_empty()
+  player.press(key)
+  expect player.characters() == Player.new(hills).characters()
+    and player.app.survey.history.is_empty()
 }
 
 test "hills are the same by their number, by n and by p" (seed: u32) {
