@@ -472,3 +472,24 @@ test "going back and on before any storm uses up no first try, and prints nothin
   type_slowly(["{briefing}{keys}", "q"])
   expect main() == 0 and printout() == printed
 }
+
+test "she can play with Caps Lock on, a line feed for Enter and Ctrl-H for Backspace" {
+  run_as_written()
+  Env.arguments = ["42"]
+  turns = ["\n", "\n", "LLLLLJJJJJJJJF", "\x08", "FLLLLLF", "HHHHHHHHHHKKKKKKKK\n", "N", "Q"]
+  (played, sight) = each(
+    (1, "(2 of 2)"),
+    (2, "@G"),
+    (3, "Flags left 29"),
+    (4, "Flags left 30"),
+    (7, "skip the storm"),
+    (8, "Hills 42"),
+  )
+  for i, keys in turns[..played] { Stdin.after(1s + 100ms * i, keys) }
+
+  // This ends the run where it stands, unless Q already has.
+  Stdin.after(2s, "\x03")
+  expect main() == if played == 8 { 0 } else { 130 }
+  expect last_screen().text().contains(sight)
+  expect printout() == if played >= 7 { "{small_loop_on_42}\n" } else { "" }
+}
