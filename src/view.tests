@@ -1861,3 +1861,54 @@ test "whatever she has done, n and p either take her where she can come back fro
     player.check_exit(exit)
   }
 }
+
+// Between them, these let each key do all that it can.
+table Stage    | turns: List<Text>    | columns: Int {
+  at_start     | []                   | 80
+  on_bare_land | ["jfj"]              | 80
+  on_flag      | ["jflf"]             | 80
+  carrying     | ["jflfgl"]           | 80
+  at_gauge     | ["jflf7"]            | 80
+  in_storm     | ["jflf7\r"]          | 80
+  after_storm  | ["jflf7\r\x1b"]      | 80
+  mending      | ["jflf7\r\x1b", "m"] | 80
+  first_page   | ["jflf7?"]           | 80
+  second_page  | ["jflf7?\r"]         | 80
+  too_small    | []                   | 79
+}
+
+// The key in README.md that a byte stands for, if there is one.
+fn key_meant(byte: u8) -> u8? {
+  match byte {
+    10 => '\r'
+    8 => 127
+    _ if "hjkl12346789f gducarmnpv?q\r\x7f\x1b".has(byte.lower_ascii()) => byte.lower_ascii()
+    else => none
+  }
+}
+
+fn Player.effect_of(self, keys: Str) -> (App, Bool) {
+  var player = copy self
+  player.press(keys)
+  (player.app, player.session.has_quit())
+}
+
+test "at any stage, each byte does just what its key does, and any other does nothing" {
+  set_time_limit(120s)
+  stage = each(Stage.all)
+  var player = Player.new(size: (stage.columns, 24))
+  for keys in stage.turns { player.press(keys) }
+  nothing = player.effect_of("")
+
+  // Byte 3 is Ctrl-C, which ends the program.
+  bytes = List.filled_by(128, code => u8(code)).filter(byte => byte != 3)
+  misread = bytes.filter(byte => {
+    meant = if key_meant(byte) is some(key) { player.effect_of("{Char(key)}") } else { nothing }
+    player.effect_of("{Char(byte)}") != meant
+  })
+
+  expect misread.map(byte => Int(byte)) == []
+
+  // Right after Esc, it's a key with Alt.
+  expect bytes.all(byte => byte == 27 or player.effect_of("\x1b{Char(byte)}") == nothing)
+}
