@@ -50,4 +50,5 @@ None.
 - While the storm runs, only Esc and `q` work. In a window that's too small, only `q` does, and the water waits.
 - With 256 colors, land before the storm and the sidebar's scale use only greens, tans and whites, with no dark gray or pink.
 - The briefing has two pages. Enter or Space goes on from each, and Esc or `?` closes it from either.
+- Esc with a key right after it is read as Alt, and does nothing.
 - Nothing is saved.

@@ -27,6 +27,16 @@ table keys_to_walk(direction: Direction) -> List<Key> {
   :northwest => [:home, :char('7')]
 }
 
+// Whether she pressed this key, in any form that it arrives in. Use it in place of `ui.is_pressed`.
+fn is_pressed(key: Key) -> Bool {
+  ui.is_pressed(key) or match key {
+    :enter => ui.is_pressed(:char('j'), mods: :ctrl)      // a line feed, byte 10
+    :backspace => ui.is_pressed(:char('h'), mods: :ctrl)  // byte 8
+    :char(letter) if letter is 'a'..='z' => ui.is_pressed(:char(letter.upper_ascii()))
+    else => false
+  }
+}
+
 // This runs again after every key or timer, so the state only changes inside a handler.
 pub fn show(edit app: App) {
   ui.with_size((columns, rows) => {
@@ -41,7 +51,7 @@ pub fn show(edit app: App) {
     }
   })
 
-  if ui.is_pressed(:char('q')) { ui.quit() }
+  if is_pressed(:char('q')) { ui.quit() }
 }
 
 fn field(app: App) {
@@ -61,9 +71,9 @@ fn field(app: App) {
 fn briefing_dialog(edit app: App, page: briefing.Page) {
   ui.dialog("briefing", page.title, width: :fixed(74), () => {
     briefing.show(page)
-    if ui.is_pressed(:enter) or ui.is_pressed(:char(' ')) { app.briefing = page.next() }
-    if ui.is_pressed(:escape) or ui.is_pressed(:char('?')) { app.briefing = none }
-    if ui.is_pressed(:char('q')) { ui.quit() }
+    if is_pressed(:enter) or is_pressed(:char(' ')) { app.briefing = page.next() }
+    if is_pressed(:escape) or is_pressed(:char('?')) { app.briefing = none }
+    if is_pressed(:char('q')) { ui.quit() }
   })
 }
 
@@ -100,43 +110,43 @@ fn key_row(hints: [Hint]) {
 
 fn handle_keys(edit app: App) {
   if app.storm is not none {
-    if ui.is_pressed(:escape) { app.skip_storm() }
+    if is_pressed(:escape) { app.skip_storm() }
     return
   }
 
   for direction in Direction.all {
     for key in keys_to_walk(direction) {
-      if ui.is_pressed(key) { app.walk(direction) }
+      if is_pressed(key) { app.walk(direction) }
     }
   }
 
   if app.survey.carried is none {
-    if ui.is_pressed(:char('f')) or ui.is_pressed(:char(' ')) { app.plant_flag() }
-    if ui.is_pressed(:char('g')) { app.grab() }
+    if is_pressed(:char('f')) or is_pressed(:char(' ')) { app.plant_flag() }
+    if is_pressed(:char('g')) { app.grab() }
   } else {
     for key in [Key.char('g'), :char('f'), :char(' ')] {
-      if ui.is_pressed(key) { app.set_down() }
+      if is_pressed(key) { app.set_down() }
     }
 
-    if ui.is_pressed(:escape) { app.cancel_grab() }
+    if is_pressed(:escape) { app.cancel_grab() }
   }
 
-  if ui.is_pressed(:char('d')) { app.remove_flag() }
-  if ui.is_pressed(:char('u')) or ui.is_pressed(:backspace) { app.undo() }
-  if ui.is_pressed(:char('c')) { app.pour() }
-  if ui.is_pressed(:enter) { app.close_loop() }
-  if ui.is_pressed(:char('v')) { app.toggle_look() }
-  if ui.is_pressed(:char('?')) { app.briefing = :rules }
-  if ui.is_pressed(:char('n')) { app.next_hills() }
-  if ui.is_pressed(:char('p')) { app.previous_hills() }
+  if is_pressed(:char('d')) { app.remove_flag() }
+  if is_pressed(:char('u')) or is_pressed(:backspace) { app.undo() }
+  if is_pressed(:char('c')) { app.pour() }
+  if is_pressed(:enter) { app.close_loop() }
+  if is_pressed(:char('v')) { app.toggle_look() }
+  if is_pressed(:char('?')) { app.briefing = :rules }
+  if is_pressed(:char('n')) { app.next_hills() }
+  if is_pressed(:char('p')) { app.previous_hills() }
 
   // These wait for the score, so that a stray key can't spoil a loop or throw it away.
   if app.survey.outcome is not none {
-    if ui.is_pressed(:char('a')) {
+    if is_pressed(:char('a')) {
       app.toggle_answer()
-    } else if ui.is_pressed(:char('r')) {
+    } else if is_pressed(:char('r')) {
       app.try_again()
-    } else if ui.is_pressed(:char('m')) {
+    } else if is_pressed(:char('m')) {
       app.mend()
     }
   }
