@@ -1912,3 +1912,24 @@ test "at any stage, each byte does just what its key does, and any other does no
   // Right after Esc, it's a key with Alt.
   expect bytes.all(byte => byte == 27 or player.effect_of("\x1b{Char(byte)}") == nothing)
 }
+
+test "on the map of digits, a stream that she missed still shows, after the storm and as she mends" {
+  var player = Player.new(palette: :no_color)
+  player.walk_loop([cell_at(18, 5), cell_at(22, 5)])
+  player.finish()
+  player.press(each("", "m"))
+  expect [(19, 6), (18, 6), (19, 5), (21, 3), (5, 6)].map(
+    ((x, y)) => player.marks_on(cell_at(x, y))
+  ) == ["~+", "+2", "●1", "●x", "~3"]
+  expect grid.all_cells.count(cell => player.marks_on(cell) == "~+") == 24
+}
+
+test "on the map of digits, a stream that she wrongly enclosed still shows" {
+  var player = Player.new()
+  player.press("v")
+  player.walk_loop([cell_at(2, 2), cell_at(2, 10), cell_at(18, 10)])
+  player.finish()
+  expect player.score_line() == "89 correctly enclosed, 74 wrongly enclosed, 123 missed. Match: 31%"
+  expect [(5, 6), (4, 6), (20, 6)].map(((x, y)) => player.marks_on(cell_at(x, y)))
+    == ["~x", "x4", "~+"]
+}
