@@ -1933,3 +1933,47 @@ test "on the map of digits, a stream that she wrongly enclosed still shows" {
   expect [(5, 6), (4, 6), (20, 6)].map(((x, y)) => player.marks_on(cell_at(x, y)))
     == ["~x", "x4", "~+"]
 }
+
+// The shaded map shows a cell's marks and no other text, so it says what the digits have to fit in.
+fn Player.check_digits(self) {
+  var digits = copy self
+  digits.app.toggle_look()
+  digits.render()
+  site = @app.survey.site
+  (shaded, screen) = (@characters(), digits.characters())
+  for cell in grid.all_cells {
+    marks = halves(shaded, cell).map(half => half.text).filter(glyph => glyph != "▀")
+    is_wet = site.streams[cell] or site.drainage.is_pond(cell)
+    digit = site.drainage.level(cell) / 50 - 2
+    expect halves(screen, cell).map(half => half.text).join("") == match marks {
+      [] => "{if is_wet { "~" } else { " " }}{digit}"
+      [mark] if is_wet and mark is "x" | "+" => "~{mark}"
+      [mark] => "{mark}{digit}"
+      else => marks.join("")
+    }
+  }
+}
+
+test "on the map of digits, every cell shows its marks, and no lone x or + hides its water" (
+  seed: u32,
+  others: Flags,
+  age: StormAge,
+  source: Cell,
+) {
+  set_time_limit(120s)
+  var player = Player.new(seed)
+  player.app.plant_all([cell_at(0, 0), cell_at(0, 20)] + others)
+  player.app.hurry_to(player.app.survey.site.gauge)
+  player.press("\r")
+  for _ in 0..age { player.app.tick() }
+
+  // She looks partway through the storm, after it, at the answer, as she mends, and at a cup.
+  for keys in ["", "\x1b", "a", "m"] {
+    player.press(keys)
+    player.check_digits()
+  }
+
+  player.press_at(source, "c")
+  player.wait_for_water()
+  player.check_digits()
+}
