@@ -42,6 +42,7 @@ None.
 - While she mends, the rope is laid on from the last flag to the gauge, and that stretch can be grabbed too. No loose end trails her, and `f` still adds a last flag.
 - While she mends, the hills have their ordinary colors, with the last storm's `x` and `+` easy to read on them in every view. A cup's trail or letter covers those.
 - Such an `x` shows just while her loop, closed as it stands, would still enclose that cell, and a `+` just while it wouldn't. A carried flag changes no mark until it's set down, and new mistakes go unmarked until the next storm.
+- On the map of digits, a stream or pond cell whose only mark is an `x` or `+` shows `~x` or `~+`, without its digit. That holds in the storm, after it and while she mends. Any other mark covers the `~`, and a second covers the digit.
 - Pouring again on a tested cell replays that cup, and costs nothing.
 - She can walk on while a cup runs. Its answer then speaks of the `Y` or `N` that she left behind, and not of where she stands.
 - A cup's answer has at most one remark, the first of these that's true: it was poured on the map's edge; its own cell's steepest ways down were tied, with the way that it took; it crossed a pond before the gauge; it crossed a flat before the gauge. A cell with no lower neighbor has no tie, and a pond counts at its water level.

@@ -49,14 +49,16 @@ fn draw_shaded(edit frame: Frame, app: App, cell: Cell, shown: [Mark]) {
 fn draw_digit(edit frame: Frame, app: App, cell: Cell, shown: [Mark]) {
   site = app.survey.site
   (x, y) = (2 * grid.column(cell), grid.row(cell))
-  if site.streams[cell] or site.drainage.is_pond(cell) {
-    frame.put(x, y, "~", Style { color: :blue, bold: true })
-  }
+  is_wet = site.streams[cell] or site.drainage.is_pond(cell)
+  if is_wet { frame.put(x, y, "~", Style { color: :blue, bold: true }) }
 
   digit = 10 * (site.drainage.level(cell) - hills.lowest) / (hills.highest - hills.lowest + 1)
   color: tui.Color = if app.verdict(cell) is some(:correct) { :cyan } else { :usual }
   frame.put(x + 1, y, "{digit}", Style { color, dim: digit < 4, bold: digit > 6 })
-  for side, mark in shown { frame.put(x + side, y, mark.glyph, mark.plain_style()) }
+
+  // A lone x or + covers the digit and not the ~, so that she can see which streams she got wrong.
+  left = if is_wet and shown is [only] and only.is_mistake() { x + 1 } else { x }
+  for side, mark in shown { frame.put(left + side, y, mark.glyph, mark.plain_style()) }
 }
 
 // Land is dark under the clouds, until the storm gives it a color.

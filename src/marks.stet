@@ -57,13 +57,11 @@ pub fn Mark.style(self, ground: Paint) -> Style {
   Style { color: ink.color(), background: (@badge else ground).color(), bold: true }
 }
 
+pub fn Mark.is_mistake(self) -> Bool { self is :wrong | :missed | :still_wrong | :still_missed }
+
 // For the map of digits, which keeps to the terminal's own colors.
 pub fn Mark.plain_style(self) -> Style {
-  Style {
-    color: @plain_ink,
-    bold: true,
-    reverse: @badge is not none or self is :wrong | :missed | :still_wrong | :still_missed,
-  }
+  Style { color: @plain_ink, bold: true, reverse: @badge is not none or @is_mistake() }
 }
 
 // The storm's color for a cell, which lets some of the relief show through.
