@@ -29,7 +29,7 @@ fn main() {
   wait_for(terminal, edit screen, "Press Enter to go on")
   terminal.add("\r".bytes)
   wait_for(terminal, edit screen, "cancel the grab")
-  terminal.add("\r".bytes)
+  terminal.add("\n".bytes)
   wait_for(terminal, edit screen, "@G")
   terminal.add("jc".bytes)
   wait_for(terminal, edit screen, "Yes: that water ran past the gauge")
@@ -47,7 +47,11 @@ fn main() {
   )
   terminal.add("ppp".bytes)
   wait_for(terminal, edit screen, "Hills 4294967294")
-  terminal.add("q".bytes)
+  terminal.add("N".bytes)
+  wait_for(terminal, edit screen, "Hills 4294967295")
+  terminal.add("Q".bytes)
+  wait_for(terminal, edit screen, "Hills 1: 3 correctly enclosed")
+  wait_for(terminal, edit screen, "Hills 1: 2 correctly enclosed")
 
   // Read to the end, since it can't end while the terminal's buffer is full.
   while tasks.limit_waits(10s, () => terminal.next()) is not none {}
