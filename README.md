@@ -54,6 +54,7 @@ The proofs cover the water, the rope, the score and the rules of each move. They
 - Going on or back is refused just when your loop is open and you have a flag out or have spent a cup. Your survey then stays as it was.
 - Going back takes you to the hills whose number is one lower, and going on to those one higher. The numbers wrap around between 4294967295 and 0. You get the same land, gauge and survey as if you had started the program there.
 - Any try on hills where you've had a score in this run counts as a retry, even if you've been to other hills since. No other try does.
+- Closing a loop adds it to the end of your list of scores, with its hills and whether it was a retry. No other move changes that list, and only the first loop on any hills is listed as a first try. Printing the list is only tested.
 - No flag stands on the gauge, or on the cell of the one before it.
 - A step, planting, grab, setting down, removal, undo, cup or closing is refused exactly when it breaks a rule, as given here and in NOTES.md. Your survey then stays as it was.
 - A stream is wherever enough rain has gathered, and the gauge is on dry ground.
@@ -79,4 +80,5 @@ Before any hills are offered, the program checks the size of their catchment, an
 - That a rope lies on the same cells whichever way you walk it.
 - That a try starts at the gauge, with all your flags and cups and nothing to undo, both at first and after `r`, `n` or `p`.
 - Which stretches count as laid rope for `g`, such as the one back to the gauge while you mend. Random reworking is compared with a plain model of the rules.
-- The keys, and all that's drawn or printed. That includes the relief in full color and in 256, the rope, a carried flag, the storm's colors, how well its marks read while you mend, the sidebar, the briefing's rules, a cup's words, the `(retry)` on a score, and how cups and the storm move a step at a time and when each cell gets its color.
+- That someone who follows the briefing's words finds the water's own route from every cell, including across flats and ponds.
+- The keys, and all that's drawn or printed. That includes capitals and the other forms of Enter and Backspace, the lines that are printed at the end, the streams on the map of digits, the relief in full color and in 256, the rope, a carried flag, the storm's colors, how well its marks read while you mend, the sidebar, the briefing's rules, a cup's words, the `(retry)` on a score, and how cups and the storm move a step at a time and when each cell gets its color.
