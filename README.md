@@ -27,7 +27,7 @@ Once you've closed a loop on some hills, any later score on them ends in `(retry
 | `v` | Switch between shaded hills and height digits. With fewer than 256 colors, or under NO_COLOR, the map is always digits, and `v` is refused. |
 | `?`, `q` | Help, quit. |
 
-A capital does what its small letter does, so Caps Lock doesn't matter. A line feed (Ctrl-J) counts as Enter, and Ctrl-H as Backspace.
+A capital does what its small letter does, so Caps Lock doesn't matter. A line feed (Ctrl-J) counts as Enter, and Ctrl-H as Backspace. Esc with a key right after it is read as Alt, and does nothing.
 
 The ground under the rope counts as enclosed. The storm turns land blue if you enclosed it correctly, red with an `x` if you enclosed it wrongly, and yellow with a `+` if you missed it, and it counts each kind. The rest goes gray. After that, cups are free, so you can find out why.
 
