@@ -56,13 +56,6 @@ fn Player.wait_for_water(edit self) {
 
 fn Player.sees(self, text: Str) -> Bool { @frame.text().contains(text) }
 
-// The marks that are drawn on a cell.
-fn Player.marks_on(self, cell: Cell) -> Text {
-  chars = @frame.text().lines()[grid.row(cell)].char_list()
-  left = 2 * grid.column(cell)
-  "{chars[left]}{chars[left + 1]}".replace("▀", "")
-}
-
 // Each character on the screen with its style, by row and then by column.
 fn Player.characters(self) -> List<List<tui.Run>> {
   @frame.runs().map(line => line.flat_map(run => run.text.char_list()
@@ -70,9 +63,33 @@ fn Player.characters(self) -> List<List<tui.Run>> {
 }
 
 // The two characters that show a cell.
-fn halves(screen: [List<tui.Run>], cell: Cell) -> [tui.Run] {
-  screen[grid.row(cell)][2 * grid.column(cell)..][..2]
+type Halves = List<tui.Run>
+
+// What's drawn on each cell. Every test reads the map through this.
+fn Player.map(self) -> List<Halves> {
+  screen = @characters()
+  grid.all_cells.map(cell => copy screen[grid.row(cell)][2 * grid.column(cell)..][..2])
 }
+
+// A cell's characters, leaving out the blocks that bare ground is painted with.
+fn marks_in(halves: Halves) -> Text { halves.map(half => half.text).join("").replace("▀", "") }
+
+fn Player.marks_on(self, cell: Cell) -> Text { marks_in(@map()[cell]) }
+
+// The cells that show any of these glyphs.
+fn Player.cells_marked(self, glyphs: Str) -> Set<Cell> {
+  map = @map()
+  Set.of(grid.all_cells.filter(cell => map[cell].any(half => glyphs.contains(half.text))))
+}
+
+// The cells that show a tied rope, or a post that it's tied to.
+fn Player.rope_shown(self) -> grid.Area {
+  cells = @cells_marked("●⚑G")
+  grid.area_where(cell => cells.has(cell))
+}
+
+// How many cells are marked x, and how many +.
+fn Player.mistakes_shown(self) -> (Int, Int) { (@cells_marked("x").size, @cells_marked("+").size) }
 
 test "she starts at the gauge" {
   player = Player.new(4294967295)
@@ -82,12 +99,12 @@ test "she starts at the gauge" {
 
 test "the map shows each cell's relief in its place, and the legend explains the marks" {
   player = Player.new()
-  screen = player.characters()
+  map = player.map()
   for cell in grid.all_cells {
     if cell == player.app.survey.site.gauge { continue }
     for side in 0..2 {
       (upper, lower) = player.app.relief.half(cell, side)
-      style = halves(screen, cell)[side].style
+      style = map[cell][side].style
       expect style.color == upper.color() and style.background == lower.color()
     }
   }
@@ -247,7 +264,7 @@ test "a cup's drop follows its route a cell at a time, and only then gives its a
   player.go_to(source)
   player.press("c")
   for cell in route {
-    expect grid.all_cells.filter(other => player.marks_on(other).contains("♦")) == [cell]
+    expect player.cells_marked("♦") == Set.of([cell])
     expect not player.sees(words) and not player.marks_on(source).contains(badge)
     player.wait_a_step()
   }
@@ -395,12 +412,13 @@ test "the storm marks and counts just the cells that a rectangle got wrong or mi
   player.press("\r")
   if each(true, false) { player.wait_for_water() } else { player.press("\x1b") }
 
+  (crosses, pluses) = (player.cells_marked("x"), player.cells_marked("+"))
   var correct = 0, wrong = 0, missed = 0
   for cell in grid.all_cells {
     is_enclosed = 4 <= grid.column(cell) <= x and y <= grid.row(cell) <= 12
     drains = site.drainage.route(cell).has(site.gauge)
-    expect player.marks_on(cell).contains("x") == (is_enclosed and not drains)
-    expect player.marks_on(cell).contains("+") == (drains and not is_enclosed)
+    expect crosses.has(cell) == (is_enclosed and not drains)
+    expect pluses.has(cell) == (drains and not is_enclosed)
     if is_enclosed and drains {
       correct += 1
     } else if is_enclosed {
@@ -430,15 +448,8 @@ fn hue(color: tui.Color) -> Hue {
   if Int(blue) - red >= 50 and green >= 110 { :blue } else { :dull }
 }
 
-// The hues that the ground shows on a cell. The walker, the gauge and a flag hide their part of it.
-fn ground_hues(screen: [List<tui.Run>], cell: Cell) -> Set<Hue> {
-  var hues = Set<Hue>()
-  for half in halves(screen, cell) {
-    if half.text is not "@" | "G" | "⚑" { hues.add(hue(half.style.background)) }
-    if half.text == "▀" { hues.add(hue(half.style.color)) }
-  }
-
-  hues
+fn ground_hues(halves: Halves) -> Set<Hue> {
+  Set.of(ground_colors(halves).map(color => hue(color)))
 }
 
 // On hills 1, this closes a rectangle that gets some land right, some wrong, and misses some.
@@ -466,12 +477,13 @@ test "the storm leaves correct land blue, wrong land red and missed land yellow"
 
   // She steps off the gauge to uncover it, and showing the answer changes no color.
   player.press("k" + each("", "a"))
-  screen = player.characters()
+  map = player.map()
   for cell in grid.all_cells {
-    expect ground_hues(screen, cell) == Set.of([player.hue_earned(cell)])
+    expect ground_hues(map[cell]) == Set.of([player.hue_earned(cell)])
   }
 
   expect Set.of(grid.all_cells.map(cell => player.hue_earned(cell))).size == 4
+  screen = player.characters()
   expect [10, 11, 12].map(y => hue(screen[y][63].style.background)) == [Hue.blue, :red, :yellow]
 }
 
@@ -487,17 +499,17 @@ test "with 256 colors, the storm doesn't redden a ridge that she rightly left ou
   player.close_rectangle()
   player.press("\x1b")
   player.round_colors()
-  screen = player.characters()
+  map = player.map()
   for cell in grid.all_cells {
-    [red, green, _] = channels(halves(screen, cell)[1].style.background)
+    [red, green, _] = channels(map[cell][1].style.background)
     if player.hue_earned(cell) is :dull { expect red <= green }
   }
 }
 
 // The colors of the ground on a cell, which a mark with a badge hides.
-fn ground_colors(screen: [List<tui.Run>], cell: Cell) -> List<tui.Color> {
+fn ground_colors(halves: Halves) -> List<tui.Color> {
   var found = List<tui.Color>()
-  for half in halves(screen, cell) {
+  for half in halves {
     if half.text == "▀" { found.push(half.style.color) }
     if half.text is not "@" | "G" | "⚑" | "Y" | "N" | "♦" { found.push(half.style.background) }
   }
@@ -523,12 +535,12 @@ test "with 256 colors, land runs from green through tan to white, even under a r
   }
 
   player.round_colors()
-  screen = player.characters()
+  map = player.map()
   site = player.app.survey.site
   for cell in grid.all_cells {
     near = [cell] + Direction.all.filter_map(direction => grid.neighbor(cell, direction))
     levels = near.map(other => site.drainage.level(other))
-    for ground in ground_colors(screen, cell) {
+    for ground in ground_colors(map[cell]) {
       expect terrain(ground) is not :pink | :gray
       match terrain(ground) {
         :green => expect levels.any(level => level < 450)
@@ -539,8 +551,8 @@ test "with 256 colors, land runs from green through tan to white, even under a r
       }
     }
 
-    if (site.streams[cell] or site.drainage.is_pond(cell)) and halves(screen, cell)[0].text == "▀" {
-      expect terrain(halves(screen, cell)[0].style.color) is :water
+    if (site.streams[cell] or site.drainage.is_pond(cell)) and map[cell][0].text == "▀" {
+      expect terrain(map[cell][0].style.color) is :water
     }
   }
 }
@@ -548,25 +560,23 @@ test "with 256 colors, land runs from green through tan to white, even under a r
 test "with 256 colors, the scale runs from green through tan to white in the map's own colors" {
   var player = Player.new(palette: :ansi256)
   player.round_colors()
-  screen = player.characters()
-  scale = screen[20][67..74].map(swatch => swatch.style.background)
+  scale = player.characters()[20][67..74].map(swatch => swatch.style.background)
   expect scale.map(color => terrain(color)) == [:green, :green, :green, :tan, :tan, :tan, :white]
   expect every i in 1..scale.size { lightness(scale[i - 1]) < lightness(scale[i]) }
 
-  on_map = grid.all_cells.flat_map(cell => ground_colors(screen, cell))
+  on_map = player.map().flat_map(halves => ground_colors(halves))
   expect scale[..6].all(color => on_map.has(color))
 }
 
 // Of the neighbors that differ clearly in `full`, how many differ the same way in `rounded`.
-fn slopes_shown(full: [List<tui.Run>], rounded: [List<tui.Run>]) -> Int {
+fn slopes_shown(full: [Halves], rounded: [Halves]) -> Int {
   var shown = 0
   for cell in grid.all_cells {
     for direction in [Direction.east, :south] {
       next = grid.neighbor(cell, direction) else continue
-      [real, seen] = [full, rounded].map(screen => {
-        lightness(halves(screen, next)[1].style.background)
-          - lightness(halves(screen, cell)[1].style.background)
-      }) else panic("there are two screens")
+      [real, seen] = [full, rounded].map(map => {
+        lightness(map[next][1].style.background) - lightness(map[cell][1].style.background)
+      }) else panic("there are two maps")
 
       if real.abs() > 0.03 and real * seen > 0.0 { shown += 1 }
     }
@@ -578,10 +588,10 @@ fn slopes_shown(full: [List<tui.Run>], rounded: [List<tui.Run>]) -> Int {
 test "with 256 colors, as many slopes show as the nearest of all 256 would show" (seed: u32) {
   set_time_limit(120s)
   var plain = Player.new(seed), player = Player.new(seed, palette: :ansi256)
-  full = plain.characters()
+  full = plain.map()
   plain.round_colors()
   player.round_colors()
-  expect slopes_shown(full, player.characters()) >= slopes_shown(full, plain.characters())
+  expect slopes_shown(full, player.map()) >= slopes_shown(full, plain.map())
 }
 
 test "the storm paints the map alike for 256 colors and for full color" {
@@ -591,8 +601,7 @@ test "the storm paints the map alike for 256 colors and for full color" {
   for keys in ["", "\x1b"] {
     full.press(keys)
     few.press(keys)
-    (one, other) = (full.characters(), few.characters())
-    expect grid.all_cells.all(cell => halves(one, cell) == halves(other, cell))
+    expect full.map() == few.map()
   }
 }
 
@@ -601,10 +610,10 @@ test "on the map of digits, the storm does that in the terminal's own colors" {
   player.close_rectangle()
   player.press("\x1b")
   player.press("v")
-  screen = player.characters()
+  map = player.map()
   for cell in grid.all_cells {
     if cell == player.app.survey.site.gauge { continue }
-    colors = halves(screen, cell).map(half => half.style.color)
+    colors = map[cell].map(half => half.style.color)
     earned = player.hue_earned(cell)
     expect colors.has(:cyan) == (earned is :blue)
     expect colors.has(:red) == (earned is :red)
@@ -624,7 +633,7 @@ test "a cell gets its color just when its own drop passes the gauge or leaves th
   }
 
   for steps in 0..(routes.map(route => route.size).max() else 0) {
-    screen = player.characters()
+    map = player.map()
     drops = Set.of(routes.filter_map(route => route.get(steps)))
     for cell, route in routes {
       has_run = steps >= (route.find(site.gauge) else route.size)
@@ -632,10 +641,8 @@ test "a cell gets its color just when its own drop passes the gauge or leaves th
 
       // The mark of a mistake hides a drop.
       is_marked = has_run and earned[cell] is :red | :yellow
-      expect halves(screen, cell).any(half => half.text == "•")
-        == (drops.has(cell) and not is_marked)
-      expect ground_hues(screen, cell)
-        .all(seen => seen == if has_run { earned[cell] } else { :dull })
+      expect map[cell].any(half => half.text == "•") == (drops.has(cell) and not is_marked)
+      expect ground_hues(map[cell]).all(seen => seen == if has_run { earned[cell] } else { :dull })
     }
 
     gauged = routes.count(route => route.find(site.gauge) is some(at) and at <= steps)
@@ -686,25 +693,13 @@ fn Player.after_storm(seed: u32) -> Player {
   player
 }
 
-fn Player.flags_shown(self) -> Set<Cell> {
-  Set.of(grid.all_cells.filter(cell => @marks_on(cell).contains("⚑")))
-}
-
 test "after the storm, a shows a perfect loop and then her own again" {
   var player = Player.after_storm(1)
   player.press("a")
-  expect player.flags_shown() == Set.of(player.app.survey.site.answer)
+  expect player.cells_marked("⚑") == Set.of(player.app.survey.site.answer)
   expect player.sees("This loop of {player.app.survey.site.answer.size} flags")
   player.press("a")
-  expect player.flags_shown() == Set.of(player.app.survey.flags)
-}
-
-// The cells that show a tied rope, or a post that it's tied to.
-fn Player.rope_shown(self) -> grid.Area {
-  screen = @characters()
-  grid.area_where(cell => {
-    halves(screen, cell).any(half => half.text is "●" | "⚑" | "G")
-  })
+  expect player.cells_marked("⚑") == Set.of(player.app.survey.flags)
 }
 
 type Flags = List<Cell> where it.size <= 6
@@ -731,20 +726,14 @@ test "the rope that she sees is the rope that's scored" (seed: u32, others: Flag
 }
 
 fn Player.check_colors(self) {
-  screen = @characters()
-  for cell in grid.all_cells {
-    for half in halves(screen, cell) {
-      if half.text is "@" | "G" | "⚑" { continue }
-      var grounds: List<tui.Color> = [half.style.background]
-      if half.text == "▀" { grounds.push(half.style.color) }
-      for ground in grounds {
-        [red, green, blue] = channels(ground)
-        match @app.verdict(cell) {
-          some(:wrong) => expect red > green + 60 and red > blue + 60
-          some(:missed) => expect red > blue + 100 and green > blue + 100
-          some(:correct) => expect blue > red
-          some(:outside) | none => expect red <= green and red <= blue
-        }
+  for cell, halves in @map() {
+    for ground in ground_colors(halves) {
+      [red, green, blue] = channels(ground)
+      match @app.verdict(cell) {
+        some(:wrong) => expect red > green + 60 and red > blue + 60
+        some(:missed) => expect red > blue + 100 and green > blue + 100
+        some(:correct) => expect blue > red
+        some(:outside) | none => expect red <= green and red <= blue
       }
     }
   }
@@ -887,10 +876,10 @@ test "v shows each cell's height as a digit, and that lasts to the next hills" {
   var player = Player.after_storm(1)
   player.press("vn")
   site = player.app.survey.site
-  for cell in grid.all_cells {
+  for cell, halves in player.map() {
     if cell == site.gauge { continue }
     is_wet = site.streams[cell] or site.drainage.is_pond(cell)
-    expect player.marks_on(cell)
+    expect marks_in(halves)
       == "{if is_wet { "~" } else { " " }}{site.drainage.level(cell) / 50 - 2}"
   }
 
@@ -1167,14 +1156,6 @@ test "a flag that's moved keeps its place, and costs no flag" {
   expect player.score_line() == "180 correctly enclosed, 17 wrongly enclosed, 32 missed. Match: 78%"
 }
 
-fn Player.cells_marked(self, glyph: Str) -> Set<Cell> {
-  lines = @frame.text().lines().map(line => line.char_list())
-  wanted = glyph.char_list()[0]
-  Set.of(grid.all_cells.filter(cell => {
-    lines[grid.row(cell)][2 * grid.column(cell)..].first_items(2).has(wanted)
-  }))
-}
-
 test "the ropes that are tied to a carried flag follow her, and no other loose end shows" {
   var player = Player.with_flags([cell_at(20, 6), cell_at(20, 10), cell_at(16, 6), cell_at(16, 2)])
   player.press(each("", "v"))
@@ -1183,7 +1164,7 @@ test "the ropes that are tied to a carried flag follow her, and no other loose e
   expect player.cells_marked("○") == Set.of([cell_at(19, 7), cell_at(17, 7)])
   expect player.cells_marked("●")
     == Set.of([3, 4, 5].flat_map(y => [cell_at(16, y), cell_at(20, y)]))
-  expect player.flags_shown()
+  expect player.cells_marked("⚑")
     == Set.of([cell_at(20, 6), cell_at(18, 8), cell_at(16, 6), cell_at(16, 2)])
 
   // Only one rope is tied to the last flag.
@@ -1323,7 +1304,7 @@ test "m keeps her place, her view and her own flags, and gives her fresh cups" {
 
   // She and an x fill that cell, so she steps off its flag to see it.
   player.press("j")
-  expect player.flags_shown() == Set.of(four_flags) and player.sees("Cups left  10")
+  expect player.cells_marked("⚑") == Set.of(four_flags) and player.sees("Cups left  10")
   expect player.sees("Mend your loop") and not player.sees("Match")
   expect ["Y", "N", "♦"].all(glyph => player.cells_marked(glyph).size == 0)
 
@@ -1372,9 +1353,6 @@ test "she can grab the stretch back to the gauge, mend twice, and undo across a 
   player.press("u")
   expect player.sees("haven't planted a flag")
 }
-
-// How many cells are marked x, and how many +.
-fn Player.mistakes_shown(self) -> (Int, Int) { (@cells_marked("x").size, @cells_marked("+").size) }
 
 test "the last storm's marks stay until she mends them, and new mistakes go unmarked" {
   var player = Player.scored(four_flags)
@@ -1444,7 +1422,7 @@ test "while she mends, the hills have their ordinary colors, and each mark is ea
   set_time_limit(120s)
   var player = Player.new(seed, palette: if has_few_colors { :ansi256 } else { :true_color })
   if has_few_colors { player.round_colors() }
-  bare = player.characters()
+  bare = player.map()
 
   // One loop misses most of the catchment, and the other takes in all the rest of the map.
   corners: List<Cell> = [0, cell_at(30, 0), cell_at(30, 20), cell_at(0, 20), 0]
@@ -1453,11 +1431,11 @@ test "while she mends, the hills have their ordinary colors, and each mark is ea
   score = player.app.final_score() else panic("her loop is closed")
   player.press("m")
   if has_few_colors { player.round_colors() }
-  screen = player.characters()
+  map = player.map()
   var marks = 0
   for cell in grid.all_cells {
-    for side, half in halves(screen, cell) {
-      if half.text == "▀" { expect half == halves(bare, cell)[side] }
+    for side, half in map[cell] {
+      if half.text == "▀" { expect half == bare[cell][side] }
       if half.text is "x" | "+" {
         expect contrast(half.style) >= 4.5 and terrain(half.style.background) is not :pink | :gray
         marks += 1
@@ -1470,18 +1448,18 @@ test "while she mends, the hills have their ordinary colors, and each mark is ea
 
 test "on the map of digits, she mends with the storm's marks on ordinary digits" {
   var player = Player.new(palette: each(ColorSupport.ansi16, :no_color))
-  bare = player.characters()
+  bare = player.map()
   player.walk_loop(four_flags)
   player.finish()
-  stormy = player.characters()
+  stormy = player.map()
   player.press("m")
-  screen = player.characters()
+  map = player.map()
   for cell in grid.all_cells {
-    for side, half in halves(screen, cell) {
+    for side, half in map[cell] {
       if half.text is "x" | "+" {
-        expect half == halves(stormy, cell)[side] and half.style.reverse
+        expect half == stormy[cell][side] and half.style.reverse
       } else if half.text is not "@" | "G" | "⚑" | "●" {
-        expect half == halves(bare, cell)[side]
+        expect half == bare[cell][side]
       }
     }
   }
@@ -1717,7 +1695,8 @@ test "before hills 0 come the last, and p goes further back each time" {
 test "p is refused while she has a flag out, even in her hand, or has spent a cup" {
   var player = Player.new(3)
   player.press_at(cell_at(10, 10), "fp")
-  expect player.sees("throw away your flags") and player.flags_shown() == Set.of([cell_at(10, 10)])
+  expect player.sees("throw away your flags")
+    and player.cells_marked("⚑") == Set.of([cell_at(10, 10)])
   player.press("gp")
   expect player.sees("throw away your flags") and player.sees("g/f/Space set down")
   player.press("\x1b")
@@ -1760,7 +1739,7 @@ test "while she mends, n and p are refused until she has pulled up every flag" {
   player.finish()
   expect player.score_line() == "21 correctly enclosed, 0 wrongly enclosed, 152 missed. Match: 12%"
   player.press("m{key}")
-  expect player.sees("throw away your flags") and player.flags_shown() == Set.of(small_loop)
+  expect player.sees("throw away your flags") and player.cells_marked("⚑") == Set.of(small_loop)
   expect player.mistakes_shown() == (0, 152)
 
   for flag in small_loop { player.press_at(flag, "d") }
@@ -1795,7 +1774,7 @@ test "n is refused while she has a flag out, even in her hand, or has spent a cu
     "You've spent a cup on this loop, and going on would throw it away. Close your loop first."
   var player = Player.new(42)
   player.press_at(cell_at(10, 10), "fn")
-  expect player.message() == for_flags and player.flags_shown() == Set.of([cell_at(10, 10)])
+  expect player.message() == for_flags and player.cells_marked("⚑") == Set.of([cell_at(10, 10)])
   player.press("gn")
   expect player.message() == for_flags and player.sees("g/f/Space set down")
   player.press("\x1b")
@@ -1921,7 +1900,7 @@ test "on the map of digits, a stream that she missed still shows, after the stor
   expect [(19, 6), (18, 6), (19, 5), (21, 3), (5, 6)].map(
     ((x, y)) => player.marks_on(cell_at(x, y))
   ) == ["~+", "+2", "●1", "●x", "~3"]
-  expect grid.all_cells.count(cell => player.marks_on(cell) == "~+") == 24
+  expect player.map().count(halves => marks_in(halves) == "~+") == 24
 }
 
 test "on the map of digits, a stream that she wrongly enclosed still shows" {
@@ -1940,12 +1919,12 @@ fn Player.check_digits(self) {
   digits.app.toggle_look()
   digits.render()
   site = @app.survey.site
-  (shaded, screen) = (@characters(), digits.characters())
+  (shaded, map) = (@map(), digits.map())
   for cell in grid.all_cells {
-    marks = halves(shaded, cell).map(half => half.text).filter(glyph => glyph != "▀")
+    marks = shaded[cell].map(half => half.text).filter(glyph => glyph != "▀")
     is_wet = site.streams[cell] or site.drainage.is_pond(cell)
     digit = site.drainage.level(cell) / 50 - 2
-    expect halves(screen, cell).map(half => half.text).join("") == match marks {
+    expect map[cell].map(half => half.text).join("") == match marks {
       [] => "{if is_wet { "~" } else { " " }}{digit}"
       [mark] if is_wet and mark is "x" | "+" => "~{mark}"
       [mark] => "{mark}{digit}"
