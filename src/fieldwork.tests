@@ -14,6 +14,9 @@ pub fn directions(from: Cell, to: Cell) -> List<Direction> {
   steps
 }
 
+// Flags that make a loop on any hills: one step south of the gauge, and then one east.
+pub fn tiny_loop(gauge: Cell) -> List<Cell> { [gauge + grid.columns, gauge + grid.columns + 1] }
+
 // The red, green and blue of a color on the shaded map. Numbered ones are a cube, and then grays.
 pub fn channels(color: tui.Color) -> [Int; 3] {
   levels = [0, 95, 135, 175, 215, 255]

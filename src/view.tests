@@ -45,6 +45,23 @@ fn Player.walk_loop(edit self, flags: [Cell]) {
   @go_to(@app.survey.site.gauge)
 }
 
+// Plants any further flags, and closes her loop at the gauge. The storm is then running.
+fn Player.close_loop(edit self, flags: [Cell] = []) {
+  @walk_loop(flags)
+  @press("\r")
+}
+
+fn Player.skip_storm(edit self) { @press("\x1b") }
+
+// For a test that needs a score, and doesn't mind which. She has spent a cup too.
+fn Player.after_storm(seed: u32) -> Player {
+  var player = Player.new(seed)
+  player.press("c")
+  player.close_loop(fieldwork.tiny_loop(player.app.survey.site.gauge))
+  player.skip_storm()
+  player
+}
+
 fn Player.wait_a_step(edit self) {
   @session.advance(water_pace)
   @render()
@@ -181,7 +198,7 @@ test "a window that's too small says so, and only q works in it" {
 
 test "the water waits while the window is too small" {
   var player = Player.new()
-  if each(true, false) { player.close_rectangle() } else { player.press("jjjc") }
+  if each(true, false) { player.close_loop(rectangle) } else { player.press("jjjc") }
   player.wait_a_step()
   before = player.app
   player.session.resize((79, 24))
@@ -396,9 +413,8 @@ test "walking the answer ends in a storm, and a perfect score" {
 
 test "a loop that's one flag short of the answer isn't called perfect" {
   var player = Player.new()
-  player.walk_loop(copy player.app.survey.site.answer[1..])
-  player.press("\r")
-  player.press("\x1b")
+  player.close_loop(copy player.app.survey.site.answer[1..])
+  player.skip_storm()
   expect player.app.final_score() is some(score) and 90 <= score.percent() < 100
   expect not player.sees("100%") and not player.sees("Well walked")
 }
@@ -408,9 +424,8 @@ test "the storm marks and counts just the cells that a rectangle got wrong or mi
   site = player.app.survey.site
   (x, y) = (grid.column(site.gauge), grid.row(site.gauge))
   player.press(each("", "v"))
-  player.walk_loop([cell_at(x, 12), cell_at(4, 12), cell_at(4, y)])
-  player.press("\r")
-  if each(true, false) { player.wait_for_water() } else { player.press("\x1b") }
+  player.close_loop([cell_at(x, 12), cell_at(4, 12), cell_at(4, y)])
+  if each(true, false) { player.wait_for_water() } else { player.skip_storm() }
 
   (crosses, pluses) = (player.cells_marked("x"), player.cells_marked("+"))
   var correct = 0, wrong = 0, missed = 0
@@ -452,11 +467,8 @@ fn ground_hues(halves: Halves) -> Set<Hue> {
   Set.of(ground_colors(halves).map(color => hue(color)))
 }
 
-// On hills 1, this closes a rectangle that gets some land right, some wrong, and misses some.
-fn Player.close_rectangle(edit self) {
-  @walk_loop([cell_at(20, 12), cell_at(4, 12), cell_at(4, 2)])
-  @press("\r")
-}
+// On hills 1, this gets some land right, some wrong, and misses some.
+const rectangle: List<Cell> = [cell_at(20, 12), cell_at(4, 12), cell_at(4, 2)]
 
 // The hue that README.md promises a cell, after that rectangle.
 fn Player.hue_earned(self, cell: Cell) -> Hue {
@@ -472,8 +484,8 @@ fn Player.hue_earned(self, cell: Cell) -> Hue {
 
 test "the storm leaves correct land blue, wrong land red and missed land yellow" {
   var player = Player.new()
-  player.close_rectangle()
-  player.press("\x1b")
+  player.close_loop(rectangle)
+  player.skip_storm()
 
   // She steps off the gauge to uncover it, and showing the answer changes no color.
   player.press("k" + each("", "a"))
@@ -496,8 +508,8 @@ fn Player.round_colors(edit self) {
 
 test "with 256 colors, the storm doesn't redden a ridge that she rightly left out" {
   var player = Player.new()
-  player.close_rectangle()
-  player.press("\x1b")
+  player.close_loop(rectangle)
+  player.skip_storm()
   player.round_colors()
   map = player.map()
   for cell in grid.all_cells {
@@ -596,8 +608,8 @@ test "with 256 colors, as many slopes show as the nearest of all 256 would show"
 
 test "the storm paints the map alike for 256 colors and for full color" {
   var full = Player.new(), few = Player.new(palette: :ansi256)
-  full.close_rectangle()
-  few.close_rectangle()
+  full.close_loop(rectangle)
+  few.close_loop(rectangle)
   for keys in ["", "\x1b"] {
     full.press(keys)
     few.press(keys)
@@ -607,8 +619,8 @@ test "the storm paints the map alike for 256 colors and for full color" {
 
 test "on the map of digits, the storm does that in the terminal's own colors" {
   var player = Player.new()
-  player.close_rectangle()
-  player.press("\x1b")
+  player.close_loop(rectangle)
+  player.skip_storm()
   player.press("v")
   map = player.map()
   for cell in grid.all_cells {
@@ -626,7 +638,7 @@ test "a cell gets its color just when its own drop passes the gauge or leaves th
   site = player.app.survey.site
   routes = grid.all_cells.map(cell => site.drainage.route(cell))
   earned = grid.all_cells.map(cell => player.hue_earned(cell))
-  player.close_rectangle()
+  player.close_loop(rectangle)
   while player.sees("/") {
     expect grid.all_cells.all(cell => player.app.verdict(cell) is none)
     player.wait_a_step()
@@ -675,7 +687,7 @@ test "keys wait for the storm to pass, and then cups are free" {
 
 test "while the storm runs, only Esc and q work" {
   var player = Player.new()
-  player.close_rectangle()
+  player.close_loop(rectangle)
   before = player.app
   for key in "kjlh12346789f gduc\r\x7fv?armnp".chars {
     player.press("{key}")
@@ -684,13 +696,6 @@ test "while the storm runs, only Esc and q work" {
 
   player.press("q")
   expect player.session.has_quit()
-}
-
-fn Player.after_storm(seed: u32) -> Player {
-  var player = Player.new(seed)
-  player.press("cjflf7\r")
-  player.press("\x1b")
-  player
 }
 
 test "after the storm, a shows a perfect loop and then her own again" {
@@ -715,8 +720,8 @@ test "the rope that she sees is the rope that's scored" (seed: u32, others: Flag
   posts = [site.gauge] + player.app.survey.flags
   expect player.rope_shown() == rope.along(posts)
 
-  player.press("\r")
-  player.press("\x1b")
+  player.close_loop()
+  player.skip_storm()
   expect player.rope_shown() == rope.along(posts + [site.gauge])
   expect player.app.survey.outcome?.enclosed == rope.enclosure(player.rope_shown())
 
@@ -744,8 +749,7 @@ type StormAge = Int where 0 <= it <= 50
 test "only a mistake is ever red or yellow in the storm" (seed: u32, others: Flags, age: StormAge) {
   set_time_limit(120s)
   var player = Player.new(seed)
-  player.walk_loop([cell_at(0, 0), cell_at(0, 20)] + others)
-  player.press("\r")
+  player.close_loop([cell_at(0, 0), cell_at(0, 20)] + others)
   for _ in 0..age { player.app.tick() }
 
   // She looks partway through the storm, and again once it has passed.
@@ -759,8 +763,8 @@ test "only a mistake is ever red or yellow in the storm" (seed: u32, others: Fla
 
 test "a closed rectangle is drawn with all four sides" {
   var player = Player.new()
-  player.close_rectangle()
-  player.press("\x1b")
+  player.close_loop(rectangle)
+  player.skip_storm()
   expect player.rope_shown() == grid.area_where(cell => {
     (x, y) = (grid.column(cell), grid.row(cell))
     4 <= x <= 20 and 2 <= y <= 12 and (x is 4 | 20 or y is 2 | 12)
@@ -846,7 +850,7 @@ test "a retry's widest score fits, under the map and in the sidebar" {
   var player = Player.after_storm(1)
   player.press("r")
   is_perfect = each(true, false)
-  player.walk_loop(
+  player.close_loop(
     if is_perfect {
       player.app.survey.site.answer
     } else {
@@ -854,8 +858,7 @@ test "a retry's widest score fits, under the map and in the sidebar" {
     }
   )
 
-  player.press("\r")
-  player.press("\x1b")
+  player.skip_storm()
   lines = player.frame.text().lines().map(line => line.trim_end())
   expect lines[21].ends_with("% (retry)") and lines[13].ends_with(" (retry)")
   expect player.sees(if is_perfect { "Well walked!" } else { "where its rain went." })
@@ -1073,10 +1076,7 @@ test "any play keeps the screen whole" (seed: u32, moves: List<Move>) {
         player.go_to(cell)
         player.press("fc")
       }
-      :close_loop => {
-        player.go_to(player.app.survey.site.gauge)
-        player.press("\r")
-      }
+      :close_loop => player.close_loop()
       :resize(columns, rows) => {
         player.session.resize((Int(columns), Int(rows)))
         player.render()
@@ -1094,22 +1094,11 @@ test "any play keeps the screen whole" (seed: u32, moves: List<Move>) {
 // Closed as they are, these score 180 correct, 35 wrong and 32 missed on hills 1.
 const four_flags: List<Cell> = [cell_at(10, 5), cell_at(10, 15), cell_at(25, 15), cell_at(27, 4)]
 
-fn Player.with_flags(flags: [Cell]) -> Player {
-  var player = Player.new()
-  player.walk_loop(flags)
-  player
-}
-
-// Walks back to the gauge, closes the loop and skips the storm.
-fn Player.finish(edit self) {
-  @press_at(@app.survey.site.gauge, "\r")
-  @press("\x1b")
-}
-
 fn Player.score_line(self) -> Text { @frame.text().lines()[21].trim_end() }
 
 test "d removes a flag, the rope joins its neighbors, and u puts it back in its place" {
-  var player = Player.with_flags(four_flags)
+  var player = Player.new()
+  player.walk_loop(four_flags)
   place = each(0..4)
   others = four_flags[..place] + four_flags[place + 1..]
   player.press_at(four_flags[place], "d")
@@ -1123,12 +1112,14 @@ test "d removes a flag, the rope joins its neighbors, and u puts it back in its 
 }
 
 test "d takes the latest flag on a cell, and never leaves two in a row on one" {
-  var player = Player.with_flags([cell_at(10, 5), cell_at(10, 15), cell_at(10, 5), cell_at(27, 4)])
+  var player = Player.new()
+  player.walk_loop([cell_at(10, 5), cell_at(10, 15), cell_at(10, 5), cell_at(27, 4)])
   player.press_at(cell_at(10, 15), "d")
   expect player.sees("two in a row") and player.sees("Flags left 26")
   player.press_at(cell_at(10, 5), "d")
   expect player.app.survey.flags == [cell_at(10, 5), cell_at(10, 15), cell_at(27, 4)]
-  player.finish()
+  player.close_loop()
+  player.skip_storm()
   expect player.score_line() == "119 correctly enclosed, 9 wrongly enclosed, 93 missed. Match: 53%"
 }
 
@@ -1145,19 +1136,22 @@ test "her only flag can be removed, and undoing goes back through that to the st
 }
 
 test "a flag that's moved keeps its place, and costs no flag" {
-  var player = Player.with_flags(four_flags)
+  var player = Player.new()
+  player.walk_loop(four_flags)
   player.press_at(cell_at(25, 15), "g")
   player.go_to(cell_at(22, 15))
   expect player.sees("Flags left 26") and player.message().contains("to set it down")
   player.press(each("g", "f", " "))
   expect player.app.survey.flags == [four_flags[0], four_flags[1], cell_at(22, 15), four_flags[3]]
   expect player.sees("Flags left 26") and not player.sees("set down")
-  player.finish()
+  player.close_loop()
+  player.skip_storm()
   expect player.score_line() == "180 correctly enclosed, 17 wrongly enclosed, 32 missed. Match: 78%"
 }
 
 test "the ropes that are tied to a carried flag follow her, and no other loose end shows" {
-  var player = Player.with_flags([cell_at(20, 6), cell_at(20, 10), cell_at(16, 6), cell_at(16, 2)])
+  var player = Player.new()
+  player.walk_loop([cell_at(20, 6), cell_at(20, 10), cell_at(16, 6), cell_at(16, 2)])
   player.press(each("", "v"))
   player.press_at(cell_at(20, 10), "g")
   player.go_to(cell_at(18, 8))
@@ -1175,8 +1169,9 @@ test "the ropes that are tied to a carried flag follow her, and no other loose e
 }
 
 test "a flag can't be set down on its neighbors or the gauge, and Esc puts it back" {
-  var player = Player.with_flags(four_flags)
-  gauge = cell_at(20, 2)
+  var player = Player.new()
+  player.walk_loop(four_flags)
+  (gauge, before_grab) = (cell_at(20, 2), player.frame.text())
   player.press_at(cell_at(10, 15), "g")
   for cell in [cell_at(10, 5), cell_at(25, 15), gauge] {
     player.press_at(cell, "g")
@@ -1190,7 +1185,7 @@ test "a flag can't be set down on its neighbors or the gauge, and Esc puts it ba
   }
 
   player.press("\x1b")
-  expect player.frame.text() == Player.with_flags(four_flags).frame.text()
+  expect player.frame.text() == before_grab
   for (cell, key, reason) in [
     (gauge, "g", "gauge can't be moved"),
     (cell_at(15, 10), "g", "nothing to grab"),
@@ -1205,13 +1200,15 @@ test "a flag can't be set down on its neighbors or the gauge, and Esc puts it ba
 }
 
 test "a flag that's set down where it stood leaves nothing more to undo" {
-  var player = Player.with_flags(four_flags)
+  var player = Player.new()
+  player.walk_loop(four_flags)
   player.press_at(cell_at(10, 15), "gjkgu")
   expect player.app.survey.flags == four_flags[..3]
 }
 
 test "cups, v, help and q work while she carries a flag, and the screen still says how to set it down" {
-  var player = Player.with_flags(four_flags)
+  var player = Player.new()
+  player.walk_loop(four_flags)
   player.press_at(cell_at(10, 15), "g")
   player.press_at(cell_at(13, 14), "cv")
   player.wait_for_water()
@@ -1227,7 +1224,8 @@ test "cups, v, help and q work while she carries a flag, and the screen still sa
 
 // She adds a flag to the rope, moves another and removes a third.
 fn Player.after_reworking() -> Player {
-  var player = Player.with_flags(four_flags)
+  var player = Player.new()
+  player.walk_loop(four_flags)
   player.press_at(cell_at(10, 12), "g")
   expect player.sees("Flags left 25")
   player.press_at(cell_at(6, 12), "g")
@@ -1242,7 +1240,8 @@ test "a flag that's added to the rope goes between that stretch's ends" {
   expect player.app.survey.flags
     == [cell_at(10, 5), cell_at(6, 12), cell_at(22, 15), cell_at(27, 4)]
   expect player.sees("Flags left 26")
-  player.finish()
+  player.close_loop()
+  player.skip_storm()
   expect player.score_line() == "181 correctly enclosed, 19 wrongly enclosed, 31 missed. Match: 78%"
 }
 
@@ -1263,17 +1262,20 @@ test "u takes back one change for each press, and never moves her or returns a c
 }
 
 test "where two stretches cross, she grabs the later one" {
-  var player = Player.with_flags([cell_at(10, 5), cell_at(24, 15), cell_at(10, 15), cell_at(24, 5)])
+  var player = Player.new()
+  player.walk_loop([cell_at(10, 5), cell_at(24, 15), cell_at(10, 15), cell_at(24, 5)])
   player.press_at(cell_at(17, 10), "g")
   player.press_at(cell_at(17, 13), "g")
   expect player.app.survey.flags.size == 5 and player.app.survey.flags[3] == cell_at(17, 13)
-  player.finish()
+  player.close_loop()
+  player.skip_storm()
   expect player.score_line() == "109 correctly enclosed, 6 wrongly enclosed, 103 missed. Match: 50%"
 }
 
 test "with an empty bundle, she can move a flag but can't grab the rope" {
   thirty = List.filled_by(30, i => four_flags[i % 2])
-  var player = Player.with_flags(thirty)
+  var player = Player.new()
+  player.walk_loop(thirty)
   player.press_at(cell_at(10, 12), "g")
   expect player.sees("bundle is empty")
   player.press_at(cell_at(10, 15), "g")
@@ -1287,17 +1289,12 @@ test "with an empty bundle, she can move a flag but can't grab the rope" {
   expect player.sees("Flags left 1") and player.app.survey.flags == thirty[..29]
 }
 
-// She has closed these flags on hills 1, and seen the storm.
-fn Player.scored(flags: [Cell]) -> Player {
-  var player = Player.with_flags(flags)
-  player.finish()
-  player
-}
-
 test "m keeps her place, her view and her own flags, and gives her fresh cups" {
-  var player = Player.with_flags(four_flags)
+  var player = Player.new()
+  player.walk_loop(four_flags)
   player.press("cjc")
-  player.finish()
+  player.close_loop()
+  player.skip_storm()
   player.press("av")
   player.press_at(cell_at(25, 15), each("m", "cm"))
   expect player.app.survey.walker == cell_at(25, 15) and player.sees("0 low  9 high")
@@ -1317,7 +1314,9 @@ test "m keeps her place, her view and her own flags, and gives her fresh cups" {
 }
 
 test "while she mends, the rope is laid back to the gauge, and f adds a last flag" {
-  var player = Player.scored(four_flags)
+  var player = Player.new()
+  player.close_loop(four_flags)
+  player.skip_storm()
   player.press("m")
   player.go_to(cell_at(5, 18))
   expect player.rope_shown() == rope.around(cell_at(20, 2), four_flags)
@@ -1334,19 +1333,23 @@ test "while she mends, the rope is laid back to the gauge, and f adds a last fla
 }
 
 test "she can grab the stretch back to the gauge, mend twice, and undo across a storm" {
-  var player = Player.scored(four_flags)
+  var player = Player.new()
+  player.close_loop(four_flags)
+  player.skip_storm()
   player.press("m")
   player.press_at(cell_at(23, 3), "g")
   player.press_at(cell_at(22, 5), "g")
   expect player.app.survey.flags == four_flags + [cell_at(22, 5)]
-  player.finish()
+  player.close_loop()
+  player.skip_storm()
   expect player.score_line()
     == "179 correctly enclosed, 28 wrongly enclosed, 33 missed. Match: 74% (retry)"
 
   player.press("m")
   player.press("u")
   expect player.app.survey.flags == four_flags
-  player.finish()
+  player.close_loop()
+  player.skip_storm()
   (key, seed) = each(("r", u32(1)), ("n", 2))
   player.press(key)
   expect player.frame.text() == Player.new(seed).frame.text()
@@ -1355,7 +1358,9 @@ test "she can grab the stretch back to the gauge, mend twice, and undo across a 
 }
 
 test "the last storm's marks stay until she mends them, and new mistakes go unmarked" {
-  var player = Player.scored(four_flags)
+  var player = Player.new()
+  player.close_loop(four_flags)
+  player.skip_storm()
   player.press(each("a", "av"))
   player.press_at(cell_at(25, 15), "m")
   expect player.mistakes_shown() == (35, 32) and player.marks_on(cell_at(24, 12)).contains("x")
@@ -1372,19 +1377,23 @@ test "the last storm's marks stay until she mends them, and new mistakes go unma
   expect player.mistakes_shown() == (35, 32)
   player.press_at(cell_at(25, 15), "g")
   player.press_at(cell_at(19, 15), "g")
-  player.finish()
+  player.close_loop()
+  player.skip_storm()
   expect player.mistakes_shown() == (9, 42) and player.marks_on(cell_at(21, 14)).contains("+")
   expect player.score_line()
     == "170 correctly enclosed, 9 wrongly enclosed, 42 missed. Match: 76% (retry)"
 }
 
 test "a second mending has the second storm's marks" {
-  var player = Player.scored(four_flags)
+  var player = Player.new()
+  player.close_loop(four_flags)
+  player.skip_storm()
   player.press("m")
   player.press_at(cell_at(23, 3), "g")
   player.press_at(cell_at(22, 5), "g")
   expect player.mistakes_shown() == (28, 32)
-  player.finish()
+  player.close_loop()
+  player.skip_storm()
   player.press("m")
   expect player.mistakes_shown() == (28, 33)
 
@@ -1394,7 +1403,9 @@ test "a second mending has the second storm's marks" {
 }
 
 test "a cup's trail and letter cover the last storm's marks" {
-  var player = Player.scored(four_flags)
+  var player = Player.new()
+  player.close_loop(four_flags)
+  player.skip_storm()
   player.press("m")
   marked = player.cells_marked("x")
   player.press_at(cell_at(24, 12), "c")
@@ -1426,8 +1437,8 @@ test "while she mends, the hills have their ordinary colors, and each mark is ea
 
   // One loop misses most of the catchment, and the other takes in all the rest of the map.
   corners: List<Cell> = [0, cell_at(30, 0), cell_at(30, 20), cell_at(0, 20), 0]
-  player.walk_loop(corners[..each(2, 5)])
-  player.finish()
+  player.close_loop(corners[..each(2, 5)])
+  player.skip_storm()
   score = player.app.final_score() else panic("her loop is closed")
   player.press("m")
   if has_few_colors { player.round_colors() }
@@ -1449,8 +1460,8 @@ test "while she mends, the hills have their ordinary colors, and each mark is ea
 test "on the map of digits, she mends with the storm's marks on ordinary digits" {
   var player = Player.new(palette: each(ColorSupport.ansi16, :no_color))
   bare = player.map()
-  player.walk_loop(four_flags)
-  player.finish()
+  player.close_loop(four_flags)
+  player.skip_storm()
   stormy = player.map()
   player.press("m")
   map = player.map()
@@ -1634,7 +1645,7 @@ test "any reworking agrees with a plain model, scores as if planted, and can all
         expect player.app.is_refused() == (model.draft is not none or model.flags.size < 2)
         if player.app.is_refused() { continue }
 
-        player.press("\x1b")
+        player.skip_storm()
         var planted = copy bare
         planted.plant_all(model.flags)
         planted.hurry_to(model.site.gauge)
@@ -1671,8 +1682,8 @@ test "p goes back though she has walked about, and she arrives at the gauge" {
 test "after the storm, p leaves her flags, cups, marks and the answer behind" {
   var player = Player.new(42)
   player.press("c")
-  player.walk_loop(small_loop)
-  player.finish()
+  player.close_loop(small_loop)
+  player.skip_storm()
   expect player.score_line() == "32 correctly enclosed, 0 wrongly enclosed, 135 missed. Match: 19%"
   player.press(each("ap", "acp"))
   expect player.is_at(41, 21, 2) and player.sees("Flags left 30") and player.sees("Cups left  10")
@@ -1687,8 +1698,8 @@ test "before hills 0 come the last, and p goes further back each time" {
   expect player.is_at(4294967295, 10, 2)
   player.press("p")
   expect player.is_at(4294967294, 2, 12)
-  player.walk_loop(small_loop)
-  player.finish()
+  player.close_loop(small_loop)
+  player.skip_storm()
   expect player.score_line() == "18 correctly enclosed, 0 wrongly enclosed, 128 missed. Match: 12%"
 }
 
@@ -1735,8 +1746,8 @@ test "while she mends, n and p are refused until she has pulled up every flag" {
   (key, hills) = each(("p", u32(1)), ("n", 3))
   var player = Player.new(2)
   player.press("c")
-  player.walk_loop(small_loop)
-  player.finish()
+  player.close_loop(small_loop)
+  player.skip_storm()
   expect player.score_line() == "21 correctly enclosed, 0 wrongly enclosed, 152 missed. Match: 12%"
   player.press("m{key}")
   expect player.sees("throw away your flags") and player.cells_marked("⚑") == Set.of(small_loop)
@@ -1894,8 +1905,8 @@ test "at any stage, each byte does just what its key does, and any other does no
 
 test "on the map of digits, a stream that she missed still shows, after the storm and as she mends" {
   var player = Player.new(palette: :no_color)
-  player.walk_loop([cell_at(18, 5), cell_at(22, 5)])
-  player.finish()
+  player.close_loop([cell_at(18, 5), cell_at(22, 5)])
+  player.skip_storm()
   player.press(each("", "m"))
   expect [(19, 6), (18, 6), (19, 5), (21, 3), (5, 6)].map(
     ((x, y)) => player.marks_on(cell_at(x, y))
@@ -1906,8 +1917,8 @@ test "on the map of digits, a stream that she missed still shows, after the stor
 test "on the map of digits, a stream that she wrongly enclosed still shows" {
   var player = Player.new()
   player.press("v")
-  player.walk_loop([cell_at(2, 2), cell_at(2, 10), cell_at(18, 10)])
-  player.finish()
+  player.close_loop([cell_at(2, 2), cell_at(2, 10), cell_at(18, 10)])
+  player.skip_storm()
   expect player.score_line() == "89 correctly enclosed, 74 wrongly enclosed, 123 missed. Match: 31%"
   expect [(5, 6), (4, 6), (20, 6)].map(((x, y)) => player.marks_on(cell_at(x, y)))
     == ["~x", "x4", "~+"]
