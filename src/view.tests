@@ -232,21 +232,15 @@ test "the rope runs from flag to flag, and its loose end follows her" {
   expect player.sees("Flags left 29")
 }
 
-test "a flag that's refused is explained" {
-  var player = Player.new()
-  player.press("f")
-  expect player.sees("already tied here") and player.sees("Flags left 30")
-  player.press("u")
-  expect player.sees("haven't planted a flag")
-}
-
 test "a key that's refused is explained, and costs her nothing" {
   (earlier, key, reason) = each(
     ("kk", "k", "edge of the map"),
+    ("", "f", "already tied here"),
     ("jfk", "f", "already tied here"),
     ("jf", "f", "already tied here"),
     ("j" + "jfkf".repeat(15) + "h", "f", "bundle is empty"),
-    ("jc", "u", "haven't planted"),
+    ("f", "u", "haven't planted a flag"),
+    ("jc", "u", "haven't planted a flag"),
     ("jjfk", "d", "no flag here"),
     ("jfjfkfj", "d", "two in a row"),
     ("jflf7\r\x1b", "d", "loop is closed"),
@@ -258,8 +252,10 @@ test "a key that's refused is explained, and costs her nothing" {
     ("jfjfg", "d", "First set it down"),
     ("jfjfg", "\x7f", "First set it down"),
     ("cj".repeat(10), "c", "no cups left"),
+    ("jf", "\r", "at least two flags"),
     ("jfk", "\r", "at least two flags"),
-    ("jfjf", "\r", "Walk back"),
+    ("jfjf", "\r", "Walk back to the gauge"),
+    ("jf\rjf", "\r", "Walk back to the gauge"),
     ("jflf7\r\x1b", "u", "loop is closed"),
     ("jflf7\r\x1b", "\r", "loop is closed"),
     ("jf", "p", "throw away your flags"),
@@ -268,9 +264,12 @@ test "a key that's refused is explained, and costs her nothing" {
   )
   var player = Player.new()
   player.press(earlier)
-  before = player.app.survey
+  before = player
   player.press(key)
-  expect player.sees(reason) and player.app.survey == before and player.app.storm is none
+  expect player.sees(reason) and player.app.survey == before.app.survey and player.app.storm is none
+
+  // The map and the sidebar are as they were.
+  expect player.frame.text().lines()[..21] == before.frame.text().lines()[..21]
 }
 
 test "a cup's drop follows its route a cell at a time, and only then gives its answer" {
@@ -664,14 +663,6 @@ test "a cell gets its color just when its own drop passes the gauge or leaves th
   }
 
   expect player.sees("Match")
-}
-
-test "Enter explains why the loop can't be closed yet" {
-  var player = Player.new()
-  player.press("jf\r")
-  expect player.sees("at least two flags")
-  player.press("jf\r")
-  expect player.sees("Walk back to the gauge")
 }
 
 test "keys wait for the storm to pass, and then cups are free" {
