@@ -1,6 +1,6 @@
 // Helpers for tests that play the exercise.
 import extra/tui
-import ./grid { Cell, Direction, column, row }
+import ./grid { Cell, Direction, cell_at, column, row }
 
 // The steps of a shortest walk between two cells.
 pub fn directions(from: Cell, to: Cell) -> List<Direction> {
@@ -14,8 +14,35 @@ pub fn directions(from: Cell, to: Cell) -> List<Direction> {
   steps
 }
 
+// The number pad's key for a step.
+pub fn key_toward(way: Direction) -> Text { "{5 + way.dx - 3 * way.dy}" }
+
+pub fn keys_between(from: Cell, to: Cell) -> Text {
+  directions(from, to).map(way => key_toward(way)).join("")
+}
+
 // Flags that make a loop on any hills: one step south of the gauge, and then one east.
 pub fn tiny_loop(gauge: Cell) -> List<Cell> { [gauge + grid.columns, gauge + grid.columns + 1] }
+
+// On hills 42, these score 32 correct, 0 wrong and 135 missed.
+pub const small_loop: List<Cell> = [cell_at(10, 10), cell_at(15, 10)]
+
+// On hills 1, these score 180 correct, 35 wrong and 32 missed.
+pub const four_flags: List<Cell> = [
+  cell_at(10, 5),
+  cell_at(10, 15),
+  cell_at(25, 15),
+  cell_at(27, 4),
+]
+
+// On hills 1, whose gauge is its fourth corner, this gets land right and wrong, and misses some.
+pub const rectangle: List<Cell> = [cell_at(20, 12), cell_at(4, 12), cell_at(4, 2)]
+
+// Flags for a test to draw at random.
+pub type Flags = List<Cell> where it.size <= 6
+
+// How many steps into a storm a test looks.
+pub type StormAge = Int where 0 <= it <= 50
 
 // The red, green and blue of a color on the shaded map. Numbered ones are a cube, and then grays.
 pub fn channels(color: tui.Color) -> [Int; 3] {

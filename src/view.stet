@@ -13,7 +13,7 @@ const screen_columns = 80
 const screen_rows = 24
 
 // How long water takes to cross a cell.
-const water_pace = 90ms
+pub const water_pace = 90ms
 
 // The arrows, vi's keys, and the number pad with Num Lock on or off.
 table keys_to_walk(direction: Direction) -> List<Key> {

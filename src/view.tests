@@ -1,112 +1,9 @@
-// A Session runs the view with no terminal.
 import colors { ColorSupport }
-import ./fieldwork { channels, terrain }
+import ./fieldwork { Flags, StormAge, channels, four_flags, rectangle, small_loop, terrain }
 import ./grid { Cell, cell_at }
 import ./rope
+import ./screen/player { Halves, Player, hurry_to, marks_in, plant_all }
 import ./site { Site }
-
-type Player { app: App, session: ui.Session, frame: tui.Frame = tui.Frame.new((0, 0)) }
-
-fn Player.new(
-  seed: u32 = 1,
-  size: (Int, Int) = (80, 24),
-  palette: ColorSupport = :true_color,
-) -> Player {
-  var player = Player { app: App.new(seed, palette), session: ui.Session.new(size) }
-  player.render()
-  player
-}
-
-fn Player.render(edit self) {
-  @frame = @session.render((edit provider) => with ui.View = edit provider { show(edit @app) })
-}
-
-fn Player.press(edit self, keys: Str) {
-  @session.send_keys(keys)
-  @render()
-}
-
-fn Player.go_to(edit self, cell: Cell) {
-  for direction in fieldwork.directions(@app.survey.walker, cell) {
-    @session.send_event(:key(keys_to_walk(direction)[0], :plain))
-  }
-
-  @render()
-}
-
-fn Player.press_at(edit self, cell: Cell, keys: Str) {
-  @go_to(cell)
-  @press(keys)
-}
-
-// Plants these flags, and walks back to the gauge.
-fn Player.walk_loop(edit self, flags: [Cell]) {
-  for flag in flags { @press_at(flag, "f") }
-  @go_to(@app.survey.site.gauge)
-}
-
-// Plants any further flags, and closes her loop at the gauge. The storm is then running.
-fn Player.close_loop(edit self, flags: [Cell] = []) {
-  @walk_loop(flags)
-  @press("\r")
-}
-
-fn Player.skip_storm(edit self) { @press("\x1b") }
-
-// For a test that needs a score, and doesn't mind which. She has spent a cup too.
-fn Player.after_storm(seed: u32) -> Player {
-  var player = Player.new(seed)
-  player.press("c")
-  player.close_loop(fieldwork.tiny_loop(player.app.survey.site.gauge))
-  player.skip_storm()
-  player
-}
-
-fn Player.wait_a_step(edit self) {
-  @session.advance(water_pace)
-  @render()
-}
-
-fn Player.wait_for_water(edit self) {
-  while @app.is_animating() { @wait_a_step() }
-}
-
-fn Player.sees(self, text: Str) -> Bool { @frame.text().contains(text) }
-
-// Each character on the screen with its style, by row and then by column.
-fn Player.characters(self) -> List<List<tui.Run>> {
-  @frame.runs().map(line => line.flat_map(run => run.text.char_list()
-    .map(char => tui.Run { text: "{char}", style: run.style })))
-}
-
-// The two characters that show a cell.
-type Halves = List<tui.Run>
-
-// What's drawn on each cell. Every test reads the map through this.
-fn Player.map(self) -> List<Halves> {
-  screen = @characters()
-  grid.all_cells.map(cell => copy screen[grid.row(cell)][2 * grid.column(cell)..][..2])
-}
-
-// A cell's characters, leaving out the blocks that bare ground is painted with.
-fn marks_in(halves: Halves) -> Text { halves.map(half => half.text).join("").replace("▀", "") }
-
-fn Player.marks_on(self, cell: Cell) -> Text { marks_in(@map()[cell]) }
-
-// The cells that show any of these glyphs.
-fn Player.cells_marked(self, glyphs: Str) -> Set<Cell> {
-  map = @map()
-  Set.of(grid.all_cells.filter(cell => map[cell].any(half => glyphs.contains(half.text))))
-}
-
-// The cells that show a tied rope, or a post that it's tied to.
-fn Player.rope_shown(self) -> grid.Area {
-  cells = @cells_marked("●⚑G")
-  grid.area_where(cell => cells.has(cell))
-}
-
-// How many cells are marked x, and how many +.
-fn Player.mistakes_shown(self) -> (Int, Int) { (@cells_marked("x").size, @cells_marked("+").size) }
 
 test "she starts at the gauge" {
   player = Player.new(4294967295)
@@ -466,9 +363,6 @@ fn ground_hues(halves: Halves) -> Set<Hue> {
   Set.of(ground_colors(halves).map(color => hue(color)))
 }
 
-// On hills 1, this gets some land right, some wrong, and misses some.
-const rectangle: List<Cell> = [cell_at(20, 12), cell_at(4, 12), cell_at(4, 2)]
-
 // The hue that README.md promises a cell, after that rectangle.
 fn Player.hue_earned(self, cell: Cell) -> Hue {
   site = @app.survey.site
@@ -496,13 +390,6 @@ test "the storm leaves correct land blue, wrong land red and missed land yellow"
   expect Set.of(grid.all_cells.map(cell => player.hue_earned(cell))).size == 4
   screen = player.characters()
   expect [10, 11, 12].map(y => hue(screen[y][63].style.background)) == [Hue.blue, :red, :yellow]
-}
-
-// Rounds the screen's colors as a terminal with only 256 of them would show them.
-fn Player.round_colors(edit self) {
-  var terminal = tui.Pane.new(80, 24, 0)
-  _ = terminal.push(@frame.runs().map(line => tui.format_runs(line, :ansi256)).join("\r\n"))
-  @frame = terminal.frame(0)
 }
 
 test "with 256 colors, the storm doesn't redden a ridge that she rightly left out" {
@@ -698,8 +585,6 @@ test "after the storm, a shows a perfect loop and then her own again" {
   expect player.cells_marked("⚑") == Set.of(player.app.survey.flags)
 }
 
-type Flags = List<Cell> where it.size <= 6
-
 test "the rope that she sees is the rope that's scored" (seed: u32, others: Flags) {
   set_time_limit(120s)
   var player = Player.new(seed)
@@ -734,8 +619,6 @@ fn Player.check_colors(self) {
     }
   }
 }
-
-type StormAge = Int where 0 <= it <= 50
 
 test "only a mistake is ever red or yellow in the storm" (seed: u32, others: Flags, age: StormAge) {
   set_time_limit(120s)
@@ -775,11 +658,6 @@ test "after the storm, a free cup shows the storm's own answer until her next st
   expect player.marks_on(source) == before
 }
 
-// The two lines under the map, as one.
-fn Player.message(self) -> Text {
-  @frame.text().lines()[21..23].map(line => line.trim()).join(" ")
-}
-
 test "a cup says which way it went if its steepest ways down were tied" {
   yes = "Yes: that water ran past the gauge, so the spot is in the catchment."
   no = "No: that water left the map without passing the gauge, so the spot is outside."
@@ -811,11 +689,7 @@ test "a cup's answer points to where it was poured" (seed: u32, source: Cell, st
   var player = if each(true, false) { Player.after_storm(seed) } else { Player.new(seed) }
   player.go_to(source)
   player.press("c")
-  for direction in stroll {
-    player.session.send_event(:key(keys_to_walk(direction)[0], :plain))
-  }
-
-  player.render()
+  player.press(stroll.map(way => fieldwork.key_toward(way)).join(""))
   player.wait_for_water()
 
   site = player.app.survey.site
@@ -1081,11 +955,6 @@ test "any play keeps the screen whole" (seed: u32, moves: List<Move>) {
       or player.marks_on(player.app.survey.walker).starts_with("@")
   }
 }
-
-// Closed as they are, these score 180 correct, 35 wrong and 32 missed on hills 1.
-const four_flags: List<Cell> = [cell_at(10, 5), cell_at(10, 15), cell_at(25, 15), cell_at(27, 4)]
-
-fn Player.score_line(self) -> Text { @frame.text().lines()[21].trim_end() }
 
 test "d removes a flag, the rope joins its neighbors, and u puts it back in its place" {
   var player = Player.new()
@@ -1586,20 +1455,8 @@ table Tool | key: Str {
 
 type Rework = press(Spot, Tool) | carry(Spot, Spot) | storm_and_mend
 
-// Walks without running the view at each step, which would take most of a long test's time.
-fn App.hurry_to(edit self, cell: Cell) {
-  for direction in fieldwork.directions(@survey.walker, cell) { @walk(direction) }
-}
-
-fn App.plant_all(edit self, flags: [Cell]) {
-  for flag in flags {
-    @hurry_to(flag)
-    @plant_flag()
-  }
-}
-
 fn Player.follow(edit self, edit model: Model, spot: Spot, key: Str) {
-  @app.hurry_to(spots[spot])
+  hurry_to(edit @app, spots[spot])
   @press(key)
   is_allowed = model.press(key, spots[spot])
   if key != "\x1b" { expect @app.is_refused() == not is_allowed }
@@ -1623,7 +1480,7 @@ test "any reworking agrees with a plain model, scores as if planted, and can all
   var model = Model { site: player.app.survey.site }
   bare = player.app
   first_flags = List.filled_by(if starts_full { 29 } else { 2 }, i => spots[2 + i % 3])
-  player.app.plant_all(first_flags)
+  plant_all(edit player.app, first_flags)
   for flag in first_flags { _ = model.press("f", flag) }
 
   for rework in reworks {
@@ -1631,15 +1488,15 @@ test "any reworking agrees with a plain model, scores as if planted, and can all
       :press(spot, tool) => player.follow(edit model, spot, tool.key)
       :carry(from, to) => for spot in [from, to] { player.follow(edit model, spot, "g") }
       :storm_and_mend => {
-        player.app.hurry_to(model.site.gauge)
+        hurry_to(edit player.app, model.site.gauge)
         player.press("\r")
         expect player.app.is_refused() == (model.draft is not none or model.flags.size < 2)
         if player.app.is_refused() { continue }
 
         player.skip_storm()
         var planted = copy bare
-        planted.plant_all(model.flags)
-        planted.hurry_to(model.site.gauge)
+        plant_all(edit planted, model.flags)
+        hurry_to(edit planted, model.site.gauge)
         planted.close_loop()
         expect player.app.final_score() is some(score) and planted.survey.outcome?.score == score
         player.press("m")
@@ -1652,8 +1509,6 @@ test "any reworking agrees with a plain model, scores as if planted, and can all
   for _ in 0..=model.earlier.size { player.follow(edit model, 0, "u") }
   expect player.sees("Flags left 30") and player.app.is_refused()
 }
-
-const small_loop: List<Cell> = [cell_at(10, 10), cell_at(15, 10)]
 
 // The number of the hills that the sidebar names, and where she's drawn on them.
 fn Player.whereabouts(self) -> (Int?, Set<Cell>) {
@@ -1943,8 +1798,8 @@ test "on the map of digits, every cell shows its marks, and no lone x or + hides
 ) {
   set_time_limit(120s)
   var player = Player.new(seed)
-  player.app.plant_all([cell_at(0, 0), cell_at(0, 20)] + others)
-  player.app.hurry_to(player.app.survey.site.gauge)
+  plant_all(edit player.app, [cell_at(0, 0), cell_at(0, 20)] + others)
+  hurry_to(edit player.app, player.app.survey.site.gauge)
   player.press("\r")
   for _ in 0..age { player.app.tick() }
 
