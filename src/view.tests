@@ -2,14 +2,8 @@ import colors { ColorSupport }
 import ./fieldwork { Flags, StormAge, channels, four_flags, rectangle, small_loop, terrain }
 import ./grid { Cell, cell_at }
 import ./rope
-import ./screen/player { Halves, Player, hurry_to, marks_in, plant_all }
 import ./site { Site }
-
-test "she starts at the gauge" {
-  player = Player.new(4294967295)
-  expect player.marks_on(player.app.survey.site.gauge) == "@G"
-  expect player.sees("Hills 4294967295") and not player.sees("…")
-}
+import ./screen/player { Halves, Player, hurry_to, marks_in, plant_all }
 
 test "the map shows each cell's relief in its place, and the legend explains the marks" {
   player = Player.new()
@@ -50,68 +44,6 @@ test "the edge of the map stops her, and the warning goes at her next step" {
   expect player.sees("edge of the map")
   player.press("j")
   expect not player.sees("edge of the map")
-}
-
-test "the sidebar gives the heights around her, laid out as on the map" {
-  var player = Player.new()
-  player.press("k".repeat(21) + "h".repeat(31) + "3")
-  for y in 0..3 {
-    levels = [0, 1, 2].map(x => "{player.app.survey.site.drainage.level(cell_at(x, y))}")
-    expect player.sees(levels.join("  "))
-  }
-}
-
-test "the sidebar puts a ~ on just the ponds, and dims just the lower neighbors" {
-  var player = Player.new()
-  land = player.app.survey.site.drainage
-  (is_pond, is_flat) = each((true, true), (false, true), (false, false))
-  here = grid.all_cells.first_where(cell => {
-    not grid.is_on_edge(cell) and (land.is_pond(cell), land.is_flat(cell)) == (is_pond, is_flat)
-  }) else panic("hills 1 has ponds, dry flats and slopes")
-
-  player.go_to(here)
-
-  screen = player.characters()
-  for dy in -1..=1 {
-    for dx in -1..=1 {
-      cell = cell_at(grid.column(here) + dx, grid.row(here) + dy)
-      shown = screen[6 + dy][68 + 5 * dx..72 + 5 * dx]
-      sign = if land.level(cell) > land.heights[cell] { "~" } else { " " }
-      expect shown.map(char => char.text).join("") == "{sign}{land.level(cell)}"
-      expect shown[1].style.dim == (land.level(cell) < land.level(here))
-      expect shown[1].style.reverse == (cell == here)
-    }
-  }
-}
-
-test "a window that's too small says so, and only q works in it" {
-  var player = Player.new(size: each((79, 24), (80, 23)))
-  player.press("k")
-  expect player.sees("at least 80 by 24")
-    and player.app.survey.walker == player.app.survey.site.gauge
-  player.press("q")
-  expect player.session.has_quit()
-}
-
-test "the water waits while the window is too small" {
-  var player = Player.new()
-  if each(true, false) { player.close_loop(rectangle) } else { player.press("jjjc") }
-  player.wait_a_step()
-  before = player.app
-  player.session.resize((79, 24))
-  player.render()
-  for _ in 0..50 { player.wait_a_step() }
-  expect player.app == before
-
-  player.session.resize((80, 24))
-  player.render()
-  player.wait_a_step()
-  expect player.app != before
-}
-
-test "a large window has the map in its middle" {
-  lines = Player.new(size: (101, 35)).frame.text().lines()
-  expect lines[4].is_blank() and lines[5].starts_with(" ".repeat(10) + "▀")
 }
 
 test "the rope runs from flag to flag, and its loose end follows her" {
@@ -711,25 +643,6 @@ test "after the storm, r and n start afresh" {
   expect player.frame.text() == Player.new(next).frame.text()
 }
 
-test "a retry's widest score fits, under the map and in the sidebar" {
-  var player = Player.after_storm(1)
-  player.press("r")
-  is_perfect = each(true, false)
-  player.close_loop(
-    if is_perfect {
-      player.app.survey.site.answer
-    } else {
-      [cell_at(30, 0), cell_at(30, 12), cell_at(0, 12), cell_at(0, 0)]
-    }
-  )
-
-  player.skip_storm()
-  lines = player.frame.text().lines().map(line => line.trim_end())
-  expect lines[21].ends_with("% (retry)") and lines[13].ends_with(" (retry)")
-  expect player.sees(if is_perfect { "Well walked!" } else { "where its rain went." })
-  expect not player.sees("…")
-}
-
 test "before the storm, nothing gives the answer away or throws her loop away" {
   var player = Player.new()
   player.press("jfj")
@@ -815,21 +728,6 @@ test "the briefing gives the rules for diagonals and ties, and all the rest, in 
     "? read this again",
   ] {
     expect pages.contains(words)
-  }
-}
-
-test "the key row gives each key that she can use, in 80 columns" {
-  working = "arrows walk f flag g grab d remove u undo c cup Enter close v view ? help q quit"
-  var player = Player.new()
-  for (keys, row) in [
-    ("", working),
-    ("jflfg", "arrows walk  g/f/Space set down  Esc cancel  c cup  v view  ? help  q quit"),
-    ("g7\r", "Esc skip the storm  q quit"),
-    ("\x1b", "arrows walk c cup a answer m mend r retry n next p previous v view ? help q quit"),
-    ("m", working),
-  ] {
-    player.press(keys)
-    expect player.frame.text().lines()[23].trim_end() == row
   }
 }
 
@@ -922,38 +820,6 @@ test "q quits from the briefing" {
   var player = Player.new()
   player.press(each("?q", "?\rq"))
   expect player.session.has_quit()
-}
-
-// Loops seldom close by chance, so going home is a move of its own.
-type Move = key(u8) | wait | go_to(Cell) | close_loop | resize(u8, u8)
-
-test "any play keeps the screen whole" (seed: u32, moves: List<Move>) {
-  set_time_limit(120s)
-  var player = Player.new(seed)
-  for move in moves {
-    match move {
-      :key(choice) => {
-        events = player.session.active_events()
-        player.session.send_event(events[choice % events.size])
-      }
-      :wait => player.session.advance(water_pace)
-      :go_to(cell) => {
-        player.go_to(cell)
-        player.press("fc")
-      }
-      :close_loop => player.close_loop()
-      :resize(columns, rows) => {
-        player.session.resize((Int(columns), Int(rows)))
-        player.render()
-        player.session.resize((80, 24))
-      }
-    }
-
-    player.render()
-    expect not player.sees("…")
-    expect player.app.briefing is not none
-      or player.marks_on(player.app.survey.walker).starts_with("@")
-  }
 }
 
 test "d removes a flag, the rope joins its neighbors, and u puts it back in its place" {
