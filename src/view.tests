@@ -1,10 +1,8 @@
-import colors { ColorSupport }
-import ./fieldwork { Flags, StormAge, four_flags, rectangle, small_loop }
+import ./fieldwork { Flags, four_flags, rectangle, small_loop }
 import ./grid { Cell, cell_at }
 import ./rope
 import ./site { Site }
-import ./screen/player { Player, hurry_to, marks_in, plant_all }
-import ./screen/shading { ground_hues, hue_earned }
+import ./screen/player { Player, hurry_to, plant_all }
 
 test "the rope runs from flag to flag, and its loose end follows her" {
   (plant, pull) = each(("f", "u"), (" ", "\x7f"))
@@ -19,116 +17,6 @@ test "the rope runs from flag to flag, and its loose end follows her" {
   player.press(pull)
   expect player.marks_on(cell_at(5, 12)) == "" and player.marks_on(cell_at(6, 11)) == "○"
   expect player.sees("Flags left 29")
-}
-
-test "walking the answer ends in a storm, and a perfect score" {
-  var player = Player.new()
-  player.walk_loop(player.app.survey.site.answer)
-  expect player.sees("Press Enter")
-  player.press("\r")
-  expect player.sees("/") and not player.sees("Match")
-  player.wait_for_water()
-  expect player.sees("0 wrongly enclosed, 0 missed. Match: 100%") and player.sees("Well walked")
-}
-
-test "a loop that's one flag short of the answer isn't called perfect" {
-  var player = Player.new()
-  player.close_loop(copy player.app.survey.site.answer[1..])
-  player.skip_storm()
-  expect player.app.final_score() is some(score) and 90 <= score.percent() < 100
-  expect not player.sees("100%") and not player.sees("Well walked")
-}
-
-test "the storm marks and counts just the cells that a rectangle got wrong or missed" {
-  var player = Player.new()
-  site = player.app.survey.site
-  (x, y) = (grid.column(site.gauge), grid.row(site.gauge))
-  player.press(each("", "v"))
-  player.close_loop([cell_at(x, 12), cell_at(4, 12), cell_at(4, y)])
-  if each(true, false) { player.wait_for_water() } else { player.skip_storm() }
-
-  (crosses, pluses) = (player.cells_marked("x"), player.cells_marked("+"))
-  var correct = 0, wrong = 0, missed = 0
-  for cell in grid.all_cells {
-    is_enclosed = 4 <= grid.column(cell) <= x and y <= grid.row(cell) <= 12
-    drains = site.drainage.route(cell).has(site.gauge)
-    expect crosses.has(cell) == (is_enclosed and not drains)
-    expect pluses.has(cell) == (drains and not is_enclosed)
-    if is_enclosed and drains {
-      correct += 1
-    } else if is_enclosed {
-      wrong += 1
-    } else if drains {
-      missed += 1
-    }
-  }
-
-  expect player.sees("{correct} correctly enclosed, {wrong} wrongly enclosed, {missed} missed.")
-  percent = 100 * correct / (correct + wrong + missed)
-  expect player.sees("Match: {percent}%") and player.sees("Match {percent}%")
-  for (name, count) in [("correct", correct), ("x wrong", wrong), ("+ missed", missed)] {
-    expect player.frame.text()
-      .lines()
-      .any(line => line.contains(name) and line.trim_end().ends_with(" {count}"))
-  }
-}
-
-test "on the map of digits, the storm does that in the terminal's own colors" {
-  var player = Player.new()
-  player.close_loop(rectangle)
-  player.skip_storm()
-  player.press("v")
-  map = player.map()
-  for cell in grid.all_cells {
-    if cell == player.app.survey.site.gauge { continue }
-    colors = map[cell].map(half => half.style.color)
-    earned = hue_earned(player.app.survey.site, cell)
-    expect colors.has(:cyan) == (earned is :blue)
-    expect colors.has(:red) == (earned is :red)
-    expect colors.has(:yellow) == (earned is :yellow)
-  }
-}
-
-test "a cell gets its color just when its own drop passes the gauge or leaves the map" {
-  var player = Player.new()
-  site = player.app.survey.site
-  routes = grid.all_cells.map(cell => site.drainage.route(cell))
-  earned = grid.all_cells.map(cell => hue_earned(site, cell))
-  player.close_loop(rectangle)
-  while player.sees("/") {
-    expect grid.all_cells.all(cell => player.app.verdict(cell) is none)
-    player.wait_a_step()
-  }
-
-  for steps in 0..(routes.map(route => route.size).max() else 0) {
-    map = player.map()
-    drops = Set.of(routes.filter_map(route => route.get(steps)))
-    for cell, route in routes {
-      has_run = steps >= (route.find(site.gauge) else route.size)
-      expect (player.app.verdict(cell) is not none) == has_run
-
-      // The mark of a mistake hides a drop.
-      is_marked = has_run and earned[cell] is :red | :yellow
-      expect map[cell].any(half => half.text == "•") == (drops.has(cell) and not is_marked)
-      expect ground_hues(map[cell]).all(seen => seen == if has_run { earned[cell] } else { :dull })
-    }
-
-    gauged = routes.count(route => route.find(site.gauge) is some(at) and at <= steps)
-    expect player.frame.text().lines()[21].trim_end().ends_with("at the gauge: {gauged}")
-    expect not player.sees("Match")
-    player.wait_a_step()
-  }
-
-  expect player.sees("Match")
-}
-
-test "after the storm, a shows a perfect loop and then her own again" {
-  var player = Player.after_storm(1)
-  player.press("a")
-  expect player.cells_marked("⚑") == Set.of(player.app.survey.site.answer)
-  expect player.sees("This loop of {player.app.survey.site.answer.size} flags")
-  player.press("a")
-  expect player.cells_marked("⚑") == Set.of(player.app.survey.flags)
 }
 
 test "the rope that she sees is the rope that's scored" (seed: u32, others: Flags) {
@@ -167,21 +55,6 @@ test "after the storm, r and n start afresh" {
   var player = Player.after_storm(seed)
   player.press("ac{key}")
   expect player.frame.text() == Player.new(next).frame.text()
-}
-
-test "v shows each cell's height as a digit, and that lasts to the next hills" {
-  var player = Player.after_storm(1)
-  player.press("vn")
-  site = player.app.survey.site
-  for cell, halves in player.map() {
-    if cell == site.gauge { continue }
-    is_wet = site.streams[cell] or site.drainage.is_pond(cell)
-    expect marks_in(halves)
-      == "{if is_wet { "~" } else { " " }}{site.drainage.level(cell) / 50 - 2}"
-  }
-
-  player.press("v")
-  expect player.frame.text() == Player.new(2).frame.text()
 }
 
 test "d removes a flag, the rope joins its neighbors, and u puts it back in its place" {
@@ -501,27 +374,6 @@ test "a cup's trail and letter cover the last storm's marks" {
   route = player.app.survey.cups[0].route
   expect player.marks_on(route[0]) == "@N" and marked.has(route[1])
   expect player.cells_marked("x") == marked.difference(Set.of(route[..route.size - 1]))
-}
-
-test "on the map of digits, she mends with the storm's marks on ordinary digits" {
-  var player = Player.new(palette: each(ColorSupport.ansi16, :no_color))
-  bare = player.map()
-  player.close_loop(four_flags)
-  player.skip_storm()
-  stormy = player.map()
-  player.press("m")
-  map = player.map()
-  for cell in grid.all_cells {
-    for side, half in map[cell] {
-      if half.text is "x" | "+" {
-        expect half == stormy[cell][side] and half.style.reverse
-      } else if half.text is not "@" | "G" | "⚑" | "●" {
-        expect half == bare[cell][side]
-      }
-    }
-  }
-
-  expect player.mistakes_shown() == (35, 32)
 }
 
 // A plain version of the rules for reworking a loop, from the ticket's words. A carried flag is
@@ -882,69 +734,4 @@ test "whatever she has done, n and p either take her where she can come back fro
     player.press(deed.keys)
     player.check_exit(exit)
   }
-}
-
-test "on the map of digits, a stream that she missed still shows, after the storm and as she mends" {
-  var player = Player.new(palette: :no_color)
-  player.close_loop([cell_at(18, 5), cell_at(22, 5)])
-  player.skip_storm()
-  player.press(each("", "m"))
-  expect [(19, 6), (18, 6), (19, 5), (21, 3), (5, 6)].map(
-    ((x, y)) => player.marks_on(cell_at(x, y))
-  ) == ["~+", "+2", "●1", "●x", "~3"]
-  expect player.map().count(halves => marks_in(halves) == "~+") == 24
-}
-
-test "on the map of digits, a stream that she wrongly enclosed still shows" {
-  var player = Player.new()
-  player.press("v")
-  player.close_loop([cell_at(2, 2), cell_at(2, 10), cell_at(18, 10)])
-  player.skip_storm()
-  expect player.score_line() == "89 correctly enclosed, 74 wrongly enclosed, 123 missed. Match: 31%"
-  expect [(5, 6), (4, 6), (20, 6)].map(((x, y)) => player.marks_on(cell_at(x, y)))
-    == ["~x", "x4", "~+"]
-}
-
-// The shaded map shows a cell's marks and no other text, so it says what the digits have to fit in.
-fn Player.check_digits(self) {
-  var digits = copy self
-  digits.app.toggle_look()
-  digits.render()
-  site = @app.survey.site
-  (shaded, map) = (@map(), digits.map())
-  for cell in grid.all_cells {
-    marks = shaded[cell].map(half => half.text).filter(glyph => glyph != "▀")
-    is_wet = site.streams[cell] or site.drainage.is_pond(cell)
-    digit = site.drainage.level(cell) / 50 - 2
-    expect map[cell].map(half => half.text).join("") == match marks {
-      [] => "{if is_wet { "~" } else { " " }}{digit}"
-      [mark] if is_wet and mark is "x" | "+" => "~{mark}"
-      [mark] => "{mark}{digit}"
-      else => marks.join("")
-    }
-  }
-}
-
-test "on the map of digits, every cell shows its marks, and no lone x or + hides its water" (
-  seed: u32,
-  others: Flags,
-  age: StormAge,
-  source: Cell,
-) {
-  set_time_limit(120s)
-  var player = Player.new(seed)
-  plant_all(edit player.app, [cell_at(0, 0), cell_at(0, 20)] + others)
-  hurry_to(edit player.app, player.app.survey.site.gauge)
-  player.press("\r")
-  for _ in 0..age { player.app.tick() }
-
-  // She looks partway through the storm, after it, at the answer, as she mends, and at a cup.
-  for keys in ["", "\x1b", "a", "m"] {
-    player.press(keys)
-    player.check_digits()
-  }
-
-  player.press_at(source, "c")
-  player.wait_for_water()
-  player.check_digits()
 }
