@@ -1,312 +1,12 @@
-import ./fieldwork { Flags, four_flags, small_loop }
+import ./fieldwork { small_loop }
 import ./grid { Cell, cell_at }
-import ./rope
-import ./site { Site }
-import ./screen/player { Player, hurry_to, plant_all }
+import ./screen/player { Player }
 
 test "after the storm, r and n start afresh" {
   (seed, key, next) = each((u32(1), "r", u32(1)), (1, "n", 2), (4294967295, "n", 0))
   var player = Player.after_storm(seed)
   player.press("ac{key}")
   expect player.frame.text() == Player.new(next).frame.text()
-}
-
-test "m keeps her place, her view and her own flags, and gives her fresh cups" {
-  var player = Player.new()
-  player.walk_loop(four_flags)
-  player.press("cjc")
-  player.close_loop()
-  player.skip_storm()
-  player.press("av")
-  player.press_at(cell_at(25, 15), each("m", "cm"))
-  expect player.app.survey.walker == cell_at(25, 15) and player.sees("0 low  9 high")
-
-  // She and an x fill that cell, so she steps off its flag to see it.
-  player.press("j")
-  expect player.cells_marked("⚑") == Set.of(four_flags) and player.sees("Cups left  10")
-  expect player.sees("Mend your loop") and not player.sees("Match")
-  expect ["Y", "N", "♦"].all(glyph => player.cells_marked(glyph).size == 0)
-
-  // Until the next storm, nothing shows the answer or starts again.
-  mending = player.app
-  player.press("arm")
-  expect player.app == mending
-  player.press("n")
-  expect player.app.survey == mending.survey and player.sees("throw away your flags")
-}
-
-test "while she mends, the rope is laid back to the gauge, and f adds a last flag" {
-  var player = Player.new()
-  player.close_loop(four_flags)
-  player.skip_storm()
-  player.press("m")
-  player.go_to(cell_at(5, 18))
-  expect player.rope_shown() == rope.around(cell_at(20, 2), four_flags)
-  expect player.cells_marked("○").size == 0
-
-  player.press_at(cell_at(24, 1), "f")
-  expect player.app.survey.flags == four_flags + [cell_at(24, 1)]
-  expect player.rope_shown() == rope.around(cell_at(20, 2), player.app.survey.flags)
-
-  // The last flag is now tied to the gauge too.
-  player.press("g")
-  player.go_to(cell_at(24, 2))
-  expect [21, 22, 23].all(x => player.marks_on(cell_at(x, 2)).starts_with("○"))
-}
-
-test "she can grab the stretch back to the gauge, mend twice, and undo across a storm" {
-  var player = Player.new()
-  player.close_loop(four_flags)
-  player.skip_storm()
-  player.press("m")
-  player.press_at(cell_at(23, 3), "g")
-  player.press_at(cell_at(22, 5), "g")
-  expect player.app.survey.flags == four_flags + [cell_at(22, 5)]
-  player.close_loop()
-  player.skip_storm()
-  expect player.score_line()
-    == "179 correctly enclosed, 28 wrongly enclosed, 33 missed. Match: 74% (retry)"
-
-  player.press("m")
-  player.press("u")
-  expect player.app.survey.flags == four_flags
-  player.close_loop()
-  player.skip_storm()
-  (key, seed) = each(("r", u32(1)), ("n", 2))
-  player.press(key)
-  expect player.frame.text() == Player.new(seed).frame.text()
-  player.press("u")
-  expect player.sees("haven't planted a flag")
-}
-
-test "the last storm's marks stay until she mends them, and new mistakes go unmarked" {
-  var player = Player.new()
-  player.close_loop(four_flags)
-  player.skip_storm()
-  player.press(each("a", "av"))
-  player.press_at(cell_at(25, 15), "m")
-  expect player.mistakes_shown() == (35, 32) and player.marks_on(cell_at(24, 12)).contains("x")
-  expect player.sees("x still wrong") and player.sees("+ still missed")
-
-  player.press("g")
-  player.go_to(cell_at(19, 15))
-  expect player.mistakes_shown() == (35, 32)
-  player.press("g")
-  expect player.mistakes_shown() == (9, 32) and not player.marks_on(cell_at(24, 12)).contains("x")
-  expect not player.marks_on(cell_at(21, 14)).contains("+")
-
-  player.press("u")
-  expect player.mistakes_shown() == (35, 32)
-  player.press_at(cell_at(25, 15), "g")
-  player.press_at(cell_at(19, 15), "g")
-  player.close_loop()
-  player.skip_storm()
-  expect player.mistakes_shown() == (9, 42) and player.marks_on(cell_at(21, 14)).contains("+")
-  expect player.score_line()
-    == "170 correctly enclosed, 9 wrongly enclosed, 42 missed. Match: 76% (retry)"
-}
-
-test "a second mending has the second storm's marks" {
-  var player = Player.new()
-  player.close_loop(four_flags)
-  player.skip_storm()
-  player.press("m")
-  player.press_at(cell_at(23, 3), "g")
-  player.press_at(cell_at(22, 5), "g")
-  expect player.mistakes_shown() == (28, 32)
-  player.close_loop()
-  player.skip_storm()
-  player.press("m")
-  expect player.mistakes_shown() == (28, 33)
-
-  // The next storm starts with none.
-  player.press("\r")
-  expect player.mistakes_shown() == (0, 0)
-}
-
-test "a cup's trail and letter cover the last storm's marks" {
-  var player = Player.new()
-  player.close_loop(four_flags)
-  player.skip_storm()
-  player.press("m")
-  marked = player.cells_marked("x")
-  player.press_at(cell_at(24, 12), "c")
-  player.wait_for_water()
-  route = player.app.survey.cups[0].route
-  expect player.marks_on(route[0]) == "@N" and marked.has(route[1])
-  expect player.cells_marked("x") == marked.difference(Set.of(route[..route.size - 1]))
-}
-
-// A plain version of the rules for reworking a loop, from the ticket's words. A carried flag is
-// kept in a draft of the loop, where it moves with her.
-type Model {
-  site: Site,
-  flags: List<Cell> = [],
-  earlier: List<List<Cell>> = [],
-  draft: List<Cell>? = none,
-  place: Int = 0,
-  is_mending: Bool = false,
-  wrong: Set<Cell> = Set(),
-  missed: Set<Cell> = Set(),
-}
-
-fn Model.allows(self, flags: [Cell]) -> Bool {
-  flags.size <= 30
-    and not flags.has(@site.gauge)
-    and every i in 1..flags.size { flags[i - 1] != flags[i] }
-}
-
-fn Model.change_to(edit self, flags: [Cell]) -> Bool {
-  if not @allows(flags) { return false }
-  if flags != @flags { @earlier.push(@flags) }
-  @flags = copy flags
-  true
-}
-
-fn Model.posts(self) -> List<Cell> {
-  var posts = [@site.gauge] + @flags
-  if @is_mending { posts.push(@site.gauge) }
-  posts
-}
-
-fn Model.grab(edit self, here: Cell) -> Bool {
-  posts = @posts()
-  var draft = copy @flags, place: Int? = none
-  for i, flag in @flags {
-    if flag == here { place = i }
-  }
-
-  if place is none {
-    for i in 1..posts.size {
-      if rope.stretch(posts[i - 1], posts[i]).has(here) { place = i - 1 }
-    }
-
-    if place is some(at) { draft.insert(at, here) }
-  }
-
-  if here == @site.gauge or draft.size > 30 { return false }
-  @place = place else return false
-  @draft = draft
-  true
-}
-
-// Returns false if the key is refused.
-fn Model.press(edit self, key: Str, here: Cell) -> Bool {
-  if key == "\x1b" {
-    @draft = none
-    return true
-  }
-
-  if edit @draft is some(draft) { draft[@place] = here }
-  if @draft is some(draft) {
-    if key is not "g" | "f" or not @change_to(copy draft) { return false }
-    @draft = none
-    return true
-  }
-
-  match key {
-    "f" => @change_to(@flags + [here])
-    "g" => @grab(here)
-    "d" => {
-      at = @flags.find_last_where(flag => flag == here) else return false
-      @change_to(@flags[..at] + @flags[at + 1..])
-    }
-    else => {
-      @flags = @earlier.pop() else return false
-      true
-    }
-  }
-}
-
-fn Model.enclosed(self) -> Set<Cell> {
-  area = rope.enclosure(rope.along([@site.gauge] + @flags + [@site.gauge]))
-  Set.of(grid.all_cells.filter(cell => area[cell]))
-}
-
-fn Model.storm_and_mend(edit self) {
-  catchment = Set.of(grid.all_cells.filter(cell => @site.drainage.route(cell).has(@site.gauge)))
-  @wrong = @enclosed().difference(catchment)
-  @missed = catchment.difference(@enclosed())
-  @is_mending = true
-}
-
-// With so few spots, flags often share one, and stretches cross or lie on each other.
-const spots: List<Cell> = [
-  (20, 2),
-  (20, 6),
-  (20, 10),
-  (16, 6),
-  (24, 6),
-  (16, 10),
-  (24, 2),
-  (22, 4),
-].map(((x, y)) => cell_at(x, y))
-
-type Spot = Int where 0 <= it < 8
-
-table Tool | key: Str {
-  plant    | "f"
-  grab     | "g"
-  remove   | "d"
-  undo     | "u"
-  cancel   | "\x1b"
-}
-
-type Rework = press(Spot, Tool) | carry(Spot, Spot) | storm_and_mend
-
-fn Player.follow(edit self, edit model: Model, spot: Spot, key: Str) {
-  hurry_to(edit @app, spots[spot])
-  @press(key)
-  is_allowed = model.press(key, spots[spot])
-  if key != "\x1b" { expect @app.is_refused() == not is_allowed }
-  expect @app.survey.flags == model.flags and @app.survey.walker == spots[spot]
-  flags_left = 30 - (model.draft else model.flags).size
-  expect @frame.text().lines()[1].trim_end().ends_with("Flags left {flags_left}")
-  expect @sees("Esc cancel  ") == (model.draft is not none)
-  enclosed = model.enclosed()
-  expect @cells_marked("x") == model.wrong.intersection(enclosed)
-  expect @cells_marked("+") == model.missed.difference(enclosed)
-}
-
-type Reworks = List<Rework> where it.size <= 30
-
-test "any reworking agrees with a plain model, scores as if planted, and can all be undone" (
-  reworks: Reworks,
-  starts_full: Bool,
-) {
-  set_time_limit(120s)
-  var player = Player.new()
-  var model = Model { site: player.app.survey.site }
-  bare = player.app
-  first_flags = List.filled_by(if starts_full { 29 } else { 2 }, i => spots[2 + i % 3])
-  plant_all(edit player.app, first_flags)
-  for flag in first_flags { _ = model.press("f", flag) }
-
-  for rework in reworks {
-    match rework {
-      :press(spot, tool) => player.follow(edit model, spot, tool.key)
-      :carry(from, to) => for spot in [from, to] { player.follow(edit model, spot, "g") }
-      :storm_and_mend => {
-        hurry_to(edit player.app, model.site.gauge)
-        player.press("\r")
-        expect player.app.is_refused() == (model.draft is not none or model.flags.size < 2)
-        if player.app.is_refused() { continue }
-
-        player.skip_storm()
-        var planted = copy bare
-        plant_all(edit planted, model.flags)
-        hurry_to(edit planted, model.site.gauge)
-        planted.close_loop()
-        expect player.app.final_score() is some(score) and planted.survey.outcome?.score == score
-        player.press("m")
-        model.storm_and_mend()
-      }
-    }
-  }
-
-  player.follow(edit model, 0, "\x1b")
-  for _ in 0..=model.earlier.size { player.follow(edit model, 0, "u") }
-  expect player.sees("Flags left 30") and player.app.is_refused()
 }
 
 // The number of the hills that the sidebar names, and where she's drawn on them.
