@@ -1,6 +1,7 @@
 // Test cups: how the water runs on the map, and what she's told about it.
 import ../fieldwork
 import ../grid { Cell, Direction, cell_at }
+import ../view
 import ./player { Player }
 
 test "a cup's drop follows its route a cell at a time, and only then gives its answer" {
@@ -41,6 +42,18 @@ test "a trail's arrows lead along the route" {
     arrow = player.marks_on(route[i - 1]).last_bytes("↑".size)
     expect grid.neighbor(route[i - 1], arrows[arrow]) == route[i]
   }
+}
+
+test "a cup runs on behind the briefing" {
+  var player = Player.new()
+  player.press_at(cell_at(13, 14), "c?")
+  for _ in 0..4s.ms() / view.water_pace.ms() { player.wait_a_step() }
+  expect player.sees("Press Enter to go on")
+
+  player.press("?")
+  expect player.marks_on(cell_at(13, 14)) == "@Y" and player.sees("Cups left  9")
+  expect player.message()
+    == "Yes: that water ran past the gauge, so the spot is in the catchment. On flat ground it took the fewest steps to a way off."
 }
 
 test "standing on her own flag doesn't hide a cup's answer" {

@@ -122,6 +122,21 @@ test "the ropes that are tied to a carried flag follow her, and no other loose e
   expect player.cells_marked("○") == Set.of([cell_at(15, 6)])
 }
 
+test "a carried flag shows beside her, but for a cup's letter, which it stands beside once it's down" {
+  (planted, tested) = (cell_at(10, 5), cell_at(13, 14))
+  var player = Player.new()
+  player.press_at(tested, "c")
+  player.wait_for_water()
+  player.press_at(planted, "fg")
+  expect player.marks_on(planted) == "@⚑"
+  player.go_to(tested)
+  expect player.marks_on(tested) == "@Y"
+
+  player.press("gjj")
+  expect player.marks_on(tested) == "⚑Y" and player.marks_on(planted) == ""
+  expect player.sees("Flags left 29")
+}
+
 test "a flag can't be set down on its neighbors or the gauge, and Esc puts it back" {
   var player = Player.new()
   player.walk_loop(four_flags)

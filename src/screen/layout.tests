@@ -1,4 +1,5 @@
-// The window, the sidebar and the row of keys.
+// The window, the sidebar, the lines under the map and the row of keys.
+import extra/tui
 import ../fieldwork { rectangle }
 import ../grid { Cell, cell_at }
 import ../view
@@ -70,6 +71,43 @@ test "the sidebar puts a ~ on just the ponds, and dims just the lower neighbors"
       expect shown[1].style.reverse == (cell == here)
     }
   }
+}
+
+test "in the map's corner, the sidebar has no heights beyond it, and she can't slide along the edge" {
+  var player = Player.new(42)
+  player.go_to(cell_at(0, 0))
+  beside_map = player.characters()[4..8].map(row => row[62..].map(char => char.text).join(""))
+  expect beside_map.map(line => line.trim_end()) == [
+    " Heights here (m)",
+    "",
+    "       175  150",
+    "       190  170",
+  ]
+
+  player.press("l9")
+  expect player.message().trim() == "That's the edge of the map."
+  expect player.cells_marked("@") == Set.of([cell_at(1, 0)])
+}
+
+fn Player.message_colors(self) -> Set<tui.Color> {
+  letters = @characters()[21..23].flat_map(row => row.filter(char => char.text != " "))
+  Set.of(letters.map(letter => letter.style.color))
+}
+
+test "advice follows her progress in the usual color, and a refusal is yellow" {
+  var player = Player.new(42)
+  expect player.message()
+    == "Fence in all the land whose rain runs past the gauge (G). Climb the slope beside it, and plant a flag wherever the ridge bends."
+  expect player.message_colors() == Set.of([tui.Color.usual])
+
+  player.press_at(cell_at(10, 10), "f")
+  expect player.message()
+    == "Follow the high ground that parts your stream from its neighbors, and come back down to the gauge on its other side."
+  expect player.message_colors() == Set.of([tui.Color.usual])
+
+  player.press("f")
+  expect player.message().trim() == "The rope is already tied here. Walk on to plant the next flag."
+  expect player.message_colors() == Set.of([tui.Color.yellow])
 }
 
 test "a retry's widest score fits, under the map and in the sidebar" {

@@ -1,5 +1,4 @@
 // Compares random reworking and mending with a plain model of the rules.
-import ../fieldwork { Flags }
 import ../grid { Cell, cell_at }
 import ../rope
 import ../site { Site }

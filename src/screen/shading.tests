@@ -187,6 +187,15 @@ test "the storm paints the map alike for 256 colors and for full color" {
   }
 }
 
+test "with 256 colors, the scale keeps its colors though the storm repaints the map" {
+  var player = Player.new(palette: :ansi256)
+  scale = copy player.characters()[20][63..]
+  player.close_loop(rectangle)
+  expect player.characters()[20][63..] == scale
+  player.skip_storm()
+  expect player.characters()[20][63..] == scale
+}
+
 fn Player.check_colors(self) {
   for cell, halves in @map() {
     for ground in ground_colors(halves) {

@@ -1,5 +1,5 @@
 // The storm as it runs, the score that it leaves, and the answer.
-import ../fieldwork { rectangle }
+import ../fieldwork { rectangle, small_loop }
 import ../grid { cell_at }
 import ./player { Player }
 import ./shading { ground_hues, hue_earned }
@@ -96,4 +96,26 @@ test "after the storm, a shows a perfect loop and then her own again" {
   expect player.sees("This loop of {player.app.survey.site.answer.size} flags")
   player.press("a")
   expect player.cells_marked("⚑") == Set.of(player.app.survey.flags)
+}
+
+test "the answer costs no flag, and its words give way to a cup's until her next step" {
+  of_answer = "This loop of 14 flags would have scored 100%. The colors are still for your own."
+  var player = Player.new(42)
+  player.close_loop(small_loop)
+  player.wait_for_water()
+  expect not player.sees("ran to gauge")
+
+  player.press("a")
+  expect player.cells_marked("⚑").size == 14 and player.sees("Flags left 28")
+  expect player.message().trim() == of_answer
+  player.press_at(cell_at(10, 10), "c")
+  player.wait_for_water()
+  expect player.message().starts_with("Yes")
+  player.press("k")
+  expect player.message().trim() == of_answer
+
+  player.press("a")
+  expect player.score_line() == "32 correctly enclosed, 0 wrongly enclosed, 135 missed. Match: 19%"
+  player.press("m")
+  expect player.sees("ran to gauge")
 }
