@@ -21,6 +21,17 @@ pub fn keys_between(from: Cell, to: Cell) -> Text {
   directions(from, to).map(way => key_toward(way)).join("")
 }
 
+// The keys that walk to each of these cells in turn, and press its own keys there.
+pub fn keys_along(start: Cell, stops: [(Cell, Text)]) -> Text {
+  var keys = "", here = start
+  for (cell, pressed) in stops {
+    keys.add("{keys_between(here, cell)}{pressed}")
+    here = cell
+  }
+
+  keys
+}
+
 // Flags that make a loop on any hills: one step south of the gauge, and then one east.
 pub fn tiny_loop(gauge: Cell) -> List<Cell> { [gauge + grid.columns, gauge + grid.columns + 1] }
 

@@ -3,9 +3,9 @@ import sockets { FakeSignals }
 import system { FakeEnv, FakeLog, FakeStdin, FakeStdout }
 import unix { FakeTerminal }
 import extra/tui
-import ./fieldwork { Terrain, terrain }
-import ./grid
-import ./site
+import ./fieldwork { Terrain, four_flags, keys_along, small_loop, terrain, tiny_loop }
+import ./grid { Cell, cell_at }
+import ./site { Site }
 
 with Env = FakeEnv.new(),
   Log = FakeLog.new(),
@@ -14,28 +14,118 @@ with Env = FakeEnv.new(),
   Stdout, Console = FakeStdout.new(),
   Terminal = FakeTerminal.new()
 
+// Playing a run
+
+type Stop = quit | ctrl_c | sigterm
+
+const long_enough_for_a_storm = 20s
+const a_moment = 100ms
+
+// Runs main while she types each turn and pauses, and then stops it. Returns its exit code.
+fn play(
+  hills: u32?,
+  turns: [Text],
+  stop: Stop = :quit,
+  pause: Duration = long_enough_for_a_storm,
+) -> u8 {
+  // If the last key or the signal were lost, the program would rightly keep running.
+  run_as_written()
+  if hills is some(number) { Env.arguments = ["{number}"] }
+  for i, keys in turns { Stdin.after(1s + pause * i, keys) }
+
+  end = 1s + pause * turns.size
+  match stop {
+    :quit => Stdin.after(end, "q")
+    :ctrl_c => Stdin.after(end, "\x03")
+    :sigterm => Signals.after(end, :term)
+  }
+
+  main()
+}
+
 // Enter goes on from each of its two pages.
 const briefing = "\r\r"
 
-test "q quits, and the terminal is put back" {
-  // If the q were lost, the program would rightly keep running.
-  run_as_written()
-  Stdin.after(1s, "{briefing}k")
-  Stdin.after(2s, "q")
-  expect main() == 0 and Terminal.mode is :normal
-  expect Stdout.out.contains("Hills")
+// The keys that walk from a gauge to each flag and plant it, and then come back to close the loop.
+// On the way back, she can make further stops.
+fn loop_from(gauge: Cell, flags: [Cell], reworking: [(Cell, Text)] = []) -> Text {
+  plantings: List<(Cell, Text)> = flags.map(flag => (flag, "f"))
+  keys_along(gauge, plantings + reworking + [(gauge, "\r")])
 }
 
-test "Ctrl-C isn't a success" {
-  run_as_written()
-  Stdin.after(1s, "\x03")
-  expect main() == 130
+fn gauge_of(hills: u32) -> Cell { Site.new(hills).gauge }
+
+fn loop_on(hills: u32, flags: [Cell]) -> Text { loop_from(gauge_of(hills), flags) }
+
+// A tiny loop takes the same keys from any gauge, so this can be closed on any hills.
+const any_loop: Text = loop_from(0, tiny_loop(0))
+
+// Reading what it left
+
+const gives_terminal_back = "\x1b[?1049l"
+
+// All that the program sent while it had the terminal.
+fn drawing() -> List<u8> { copy Stdout.out.cut_bytes(gives_terminal_back).0 }
+
+// What the terminal showed just before the program gave it back.
+fn last_screen() -> tui.Frame {
+  var pane = tui.Pane.new(80, 24, 0)
+  _ = pane.push(drawing())
+  pane.frame(0)
 }
+
+fn last_lines() -> List<Text> {
+  last_screen().text().lines().map(line => "{line.trim_end()}")
+}
+
+// All that the program printed once it had given the terminal back.
+fn printout() -> Text {
+  (Stdout.out.cut_bytes(gives_terminal_back).1 else panic("it kept the screen")).utf8_lossy()
+}
+
+// A printout of just these lines.
+fn printed(lines: [Text]) -> Text { lines.map(line => "{line}\n").join("") }
+
+// Some loops that the tests close, and the lines that they print as first tries.
+const near_gauge: List<Cell> = [cell_at(18, 5), cell_at(22, 5)]
+
+const near_gauge_on_1 = "Hills 1: 11 correctly enclosed, 1 wrongly enclosed, 201 missed. Match: 5%"
+
+const four_flags_on_1 =
+  "Hills 1: 180 correctly enclosed, 35 wrongly enclosed, 32 missed. Match: 72%"
+
+const small_loop_on_2 = "Hills 2: 21 correctly enclosed, 0 wrongly enclosed, 152 missed. Match: 12%"
+
+const small_loop_on_41 =
+  "Hills 41: 24 correctly enclosed, 10 wrongly enclosed, 154 missed. Match: 12%"
+
+const small_loop_on_42 =
+  "Hills 42: 32 correctly enclosed, 0 wrongly enclosed, 135 missed. Match: 19%"
+
+fn as_retry(line: Str) -> Text { "{line} (retry)" }
+
+// The line for `any_loop` on these hills, counted from their routes. Its rope fences in nothing.
+fn any_loop_on(hills: u32) -> Text {
+  place = Site.new(hills)
+  catchment = grid.all_cells.filter(cell => place.drainage.route(cell).has(place.gauge))
+  roped = [place.gauge] + tiny_loop(place.gauge)
+  correct = catchment.count(cell => roped.has(cell))
+  (wrong, missed) = (roped.size - correct, catchment.size - correct)
+  counts = "{correct} correctly enclosed, {wrong} wrongly enclosed, {missed} missed"
+  "Hills {hills}: {counts}. Match: {100 * correct / (correct + wrong + missed)}%"
+}
+
+// Starting and stopping
+
+test "q quits, and the terminal is put back" {
+  expect play(none, ["{briefing}k"]) == 0 and Terminal.mode is :normal
+  expect last_lines()[0].contains("Hills")
+}
+
+test "Ctrl-C isn't a success" { expect play(none, [], stop: :ctrl_c) == 130 }
 
 test "the terminal is put back after SIGTERM" {
-  run_as_written()  // If the signal were lost, the program would rightly keep running.
-  Signals.after(1s, :term)
-  _ = main()
+  _ = play(none, [], stop: :sigterm)
   expect Terminal.mode is :normal and Signals.exit_signal == :term
 }
 
@@ -44,124 +134,9 @@ test "it says so if there's no terminal" {
   expect main() == 1 and Log.lines.any(line => line.contains("can't use the terminal"))
 }
 
-test "the score is left on the terminal" {
-  run_as_written()
-  Env.arguments = ["1"]
-  Stdin.after(1s, "{briefing}jflf7\r")
-  Stdin.after(20s, "q")
-  expect main() == 0
-  expect Stdout.out.contains(
-    "Hills 1: 2 correctly enclosed, 1 wrongly enclosed, 210 missed. Match: 0%\n"
-  )
-}
-
-// What the terminal showed just before the program gave it back.
-fn last_screen() -> tui.Frame {
-  var pane = tui.Pane.new(80, 24, 0)
-  _ = pane.push(Stdout.out.cut_bytes("\x1b[?1049l").0)
-  pane.frame(0)
-}
-
-// Types each of these in turn, with time for a storm to pass after each.
-fn type_slowly(turns: [Str]) {
-  for i, keys in turns { Stdin.after(1s + 20s * i, keys) }
-}
-
-// These close loops with flags at (18,5) and (22,5), and at (10,10) and (15,10).
-const loop_on_hills_1 = "11jfllllf77k\r"
-const loop_on_hills_2 = "999lllllflllllf111hhhhhhhhhh\r"
-
-test "a retry's score says so, under the map and as printed" {
-  run_as_written()
-  Env.arguments = ["1"]
-  (retry, mark) =
-    each(("", ""), ("r{loop_on_hills_1}", " (retry)"), ("ar{loop_on_hills_1}", " (retry)"))
-  type_slowly(["{briefing}{loop_on_hills_1}", retry, "q"])
-  score = "11 correctly enclosed, 1 wrongly enclosed, 201 missed. Match: 5%{mark}"
-  expect main() == 0 and Stdout.out.ends_with("Hills 1: {score}\n")
-  expect last_screen().text().lines()[21].trim_end() == score
-}
-
-test "the hills after a retry are a first try" {
-  run_as_written()
-  Env.arguments = ["1"]
-  type_slowly(["{briefing}{loop_on_hills_1}", "r{loop_on_hills_1}", "n{loop_on_hills_2}", "q"])
-  expect main() == 0 and not last_screen().text().contains("(retry)")
-  expect Stdout.out.ends_with(
-    "Hills 2: 21 correctly enclosed, 0 wrongly enclosed, 152 missed. Match: 12%\n"
-  )
-}
-
-// What she may do once she has a score: nothing, see the answer, pour a cup, or be refused.
-table Aside | keys: Str {
-  nothing   | ""
-  answer    | "a"
-  cup       | "c"
-  refusal   | "f"
-}
-
-// How she starts her next try, and closes its loop. `any_loop` can be closed on any hills.
-const any_loop = "jflf7\r"
-
-table NextTry | keys: Text     | hills_on: Int {
-  retry       | "r{any_loop}"  | 0
-  mend        | "m\r"          | 0
-  next_hills  | "n{any_loop}"  | 1
-  back        | "p{any_loop}"  | -1
-  two_back    | "pp{any_loop}" | -2
-  on_and_back | "np{any_loop}" | 0
-}
-
-type Round { aside: Aside, next_try: NextTry }
-type Rounds = List<Round> where it.size <= 4
-
-test "a score is marked wherever it shows, just if she has seen those hills' storm before" (
-  first: u32,
-  rounds: Rounds,
-  last: Aside?,
-  is_interrupted: Bool,
-) {
-  set_time_limit(120s)
-  run_as_written()
-  Env.arguments = ["{first}"]
-
-  // With no last aside, she leaves during the storm.
-  var turns: List<Text> = ["{briefing}{any_loop}"], hills = first, seen = Set<u32>()
-  for round in rounds {
-    turns.append(["\x1b", "{round.aside.keys}{round.next_try.keys}"])
-    seen.add(hills)
-    hills +%= u32.wrap(round.next_try.hills_on)
-  }
-
-  if last is some(aside) { turns.append(["\x1b", aside.keys]) }
-  turns.push(if is_interrupted { "\x03" } else { "q" })
-  for i, keys in turns { Stdin.after(1s + 100ms * i, keys) }
-  _ = main()
-
-  ending = if seen.has(hills) { "% (retry)" } else { "%" }
-  expect Stdout.out.ends_with("{ending}\n") and Stdout.out.contains("Hills {hills}: ")
-
-  // A message can replace the score under the map, and the sidebar's is then the only one.
-  lines = last_screen().text().lines().map(line => line.trim_end())
-  expect lines[..21].any(line => line.contains("Match")) == (last is not none)
-  expect lines[..21].any(line => line.contains("(retry)")) == (last is not none and seen.has(hills))
-  if last is some(:nothing) { expect lines[21].ends_with(ending) }
-}
-
-test "no score is printed for a loop that's open" {
-  run_as_written()
-  Env.arguments = ["1"]
-  Stdin.after(1s, "{briefing}jflf7")
-  Stdin.after(30s, "q")
-  expect main() == 0 and printout() == ""
-}
-
 test "random hills have a number below 10000" {
-  run_as_written()
   Random.below.answer_next(9999)
-  Stdin.after(1s, briefing)
-  Stdin.after(2s, "q")
-  expect main() == 0 and Stdout.out.contains("9999")
+  expect play(none, [briefing]) == 0 and last_lines()[0].ends_with("Hills 9999")
   expect Random.below.calls.map(call => call.args.n) == [10_000]
 }
 
@@ -170,51 +145,31 @@ test "hills that aren't a number in range are refused" {
   expect main() == 2 and Terminal.mode is :normal
 }
 
-test "the map is shaded only if the terminal has the colors for it" {
-  run_as_written()
-  (term, no_color, is_shaded) =
-    each(("xterm-256color", false, true), ("xterm-256color", true, false), ("linux", false, false))
-  Env.vars["TERM"] = term
-  if no_color { Env.vars["NO_COLOR"] = "1" }
-  Stdin.after(1s, "q")
-  expect main() == 0 and Stdout.out.contains("▀") == is_shaded
+test "she can play with Caps Lock on, a line feed for Enter and Ctrl-H for Backspace" {
+  // She plants the small loop, but undoes its first flag and plants that again. Then N goes on.
+  turns: List<Text> = [
+    "\n", "\n", "LLLLLJJJJJJJJF", "\x08", "FLLLLLF", "HHHHHHHHHHKKKKKKKK\n", "N", "Q",
+  ]
+  (played, sight) = each(
+    (1, "(2 of 2)"),
+    (2, "@G"),
+    (3, "Flags left 29"),
+    (4, "Flags left 30"),
+    (7, "skip the storm"),
+    (8, "Hills 42"),
+  )
+
+  // Ctrl-C ends the run where it stands, unless Q already has.
+  expect play(42, turns[..played], :ctrl_c, a_moment) == if played == 8 { 0 } else { 130 }
+  expect last_screen().text().contains(sight)
+  expect printout() == if played >= 7 { printed([small_loop_on_42]) } else { "" }
 }
+
+// The terminal's colors
+
+fn was_ever_shaded() -> Bool { drawing().contains("▀") }
 
 const no_shading = "This terminal has too few colors for shaded hills."
-
-test "on a terminal with few colors, v is refused and the digits stay" {
-  run_as_written()
-  Env.arguments = ["1"]
-  (term, no_color) = each(("xterm-256color", true), ("linux", false), ("xterm", false))
-  Env.vars["TERM"] = term
-  if no_color { Env.vars["NO_COLOR"] = "1" }
-  (loop_keys, restart) = each(("", ""), (loop_on_hills_1, "r"), (loop_on_hills_1, "n"))
-  type_slowly(["{briefing}{loop_keys}", "{restart}v", "q"])
-  expect main() == 0 and not Stdout.out.contains("▀")
-  lines = last_screen().text().lines()
-  expect lines[21].trim_end() == no_shading and lines[20].contains("0 low  9 high")
-}
-
-test "with 256 colors, v gives digits, and v again gives shaded hills" {
-  run_as_written()
-  Env.vars["TERM"] = "xterm-256color"
-  keys = each("v", "vv")
-  type_slowly(["{briefing}{keys}", "q"])
-  expect main() == 0 and not Stdout.out.contains("too few colors")
-  screen = last_screen().text()
-  expect screen.contains("▀") == (keys == "vv")
-    and screen.contains("0 low  9 high") == (keys == "v")
-}
-
-// Keys that change the view or the hills. Esc skips the storm that a loop brings.
-table Action | keys: Str {
-  switch     | "v"
-  loop_round | "jflf7\r\x1b"
-  retry      | "r"
-  next_hills | "n"
-  go_back    | "p"
-  help       | "??"
-}
 
 table TerminalKind | term: Str        | variable: Str? | has_colors: Bool {
   full_color       | "xterm"          | "COLORTERM"    | true
@@ -224,6 +179,46 @@ table TerminalKind | term: Str        | variable: Str? | has_colors: Bool {
   console          | "linux"          | none           | false
 }
 
+fn use_terminal(kind: TerminalKind) {
+  Env.vars["TERM"] = kind.term
+  if kind.variable is some(name) {
+    Env.vars[name] = if kind is :no_color { "1" } else { "truecolor" }
+  }
+}
+
+test "the map is shaded only if the terminal has the colors for it" {
+  kind = each(TerminalKind.all)
+  use_terminal(kind)
+  expect play(none, []) == 0 and was_ever_shaded() == kind.has_colors
+}
+
+test "on a terminal with few colors, v is refused and the digits stay" {
+  use_terminal(each(TerminalKind.no_color, :console, :xterm))
+  restart = each("", "r", "n")
+  first_try = if restart == "" { "" } else { loop_on(1, near_gauge) }
+  expect play(1, ["{briefing}{first_try}", "{restart}v"]) == 0 and not was_ever_shaded()
+  expect last_lines()[21] == no_shading and last_lines()[20].contains("0 low  9 high")
+}
+
+test "with 256 colors, v gives digits, and v again gives shaded hills" {
+  use_terminal(:colors_256)
+  keys = each("v", "vv")
+  expect play(none, ["{briefing}{keys}"]) == 0 and not drawing().contains("too few colors")
+  screen = last_screen().text()
+  expect screen.contains("▀") == (keys == "vv")
+    and screen.contains("0 low  9 high") == (keys == "v")
+}
+
+// Keys that change the view or the hills. Esc skips the storm that a loop brings.
+table Action | keys: Text {
+  switch     | "v"
+  loop_round | "{any_loop}\x1b"
+  retry      | "r"
+  next_hills | "n"
+  go_back    | "p"
+  help       | "??"
+}
+
 type Actions = List<Action> where it.size <= 6
 
 test "whatever she presses, hills are never shaded without the colors for it" (
@@ -231,28 +226,21 @@ test "whatever she presses, hills are never shaded without the colors for it" (
   actions: Actions,
 ) {
   set_time_limit(120s)
-  run_as_written()
-  Env.arguments = ["1"]
-  Env.vars["TERM"] = kind.term
-  if kind.variable is some(name) { Env.vars[name] = "truecolor" }
-  has_colors = kind.has_colors
-  turns = [briefing] + actions.map(action => action.keys) + ["v", "q"]
-  for i, keys in turns { Stdin.after(1s + 100ms * i, keys) }
-  expect main() == 0 and Stdout.out.contains("▀") == has_colors
+  use_terminal(kind)
+  var turns: List<Text> = [briefing]
+  for action in actions + [:switch] { turns.push(action.keys) }
+  expect play(1, turns, pause: a_moment) == 0 and was_ever_shaded() == kind.has_colors
 
   // Her last key was one more v.
   screen = last_screen().text()
-  expect screen.contains(no_shading) == not has_colors
+  expect screen.contains(no_shading) == not kind.has_colors
   expect screen.contains("▀")
-    == (has_colors and actions.count(action => action is :switch) % 2 == 1)
+    == (kind.has_colors and actions.count(action => action is :switch) % 2 == 1)
 }
 
 test "with 256 colors, the valley is green and the summits have no pink rims" {
-  run_as_written()
-  Env.arguments = ["1"]
-  Env.vars["TERM"] = "xterm-256color"
-  type_slowly([briefing, "q"])
-  expect main() == 0
+  use_terminal(:colors_256)
+  expect play(1, [briefing]) == 0
 
   (x, y, allowed) = each(
     (19, 1, Set.of([Terrain.green])),
@@ -265,151 +253,176 @@ test "with 256 colors, the valley is green and the summits have no pink rims" {
   }
 }
 
-// On hills 1, this plants (10,5), (10,15), (25,15) and (27,4).
-const four_flags: Text = "111hhhhhhhf{"j".repeat(10)}f{"l".repeat(15)}f99{"k".repeat(9)}f"
+// Which loops are printed
 
-test "a loop that was reworked before the storm is printed as a first try" {
-  run_as_written()
-  Env.arguments = ["1"]
-  type_slowly(["{briefing}{four_flags}11{"j".repeat(9)}ghhhf77{"k".repeat(11)}\r", "q"])
-  expect main() == 0
-  expect Stdout.out.ends_with(
-    "Hills 1: 180 correctly enclosed, 17 wrongly enclosed, 32 missed. Match: 78%\n"
-  )
+test "the score is left on the terminal" {
+  expect play(1, ["{briefing}{any_loop}"]) == 0
+  expect printout() == "Hills 1: 2 correctly enclosed, 1 wrongly enclosed, 210 missed. Match: 0%\n"
 }
 
-test "a loop that was mended after the storm is printed as a retry" {
-  run_as_written()
-  Env.arguments = ["1"]
-  mending = "a33333{"j".repeat(8)}mghhhhhhf9{"k".repeat(12)}\r"
-  type_slowly(["{briefing}{four_flags}77hhhhh\r", mending, "q"])
-  expect main() == 0
-  expect Stdout.out.ends_with(
-    "Hills 1: 170 correctly enclosed, 9 wrongly enclosed, 42 missed. Match: 76% (retry)\n"
-  )
+test "no score is printed for a loop that's open" {
+  expect play(1, ["{briefing}{any_loop.trim_suffix("\r")}"]) == 0 and printout() == ""
 }
 
-// The keys that walk from a gauge to each flag and plant it, and then come back and close the loop.
-fn loop_from(gauge: (Int, Int), flags: [(Int, Int)]) -> Text {
-  posts = ([gauge][..] + flags + [gauge]).map(((x, y)) => grid.cell_at(x, y))
-  walks = List.filled_by(posts.size - 1, i => {
-    fieldwork.directions(posts[i], posts[i + 1])
-      .map(way => "{5 + way.dx - 3 * way.dy}")  // as on the number pad
-      .join("")
-  })
-
-  "{walks.join("f")}\r"
-}
-
-fn small_loop_from(gauge: (Int, Int)) -> Text { loop_from(gauge, [(10, 10), (15, 10)]) }
-
-test "a score on the previous hills is printed with their number, as a first try" {
-  run_as_written()
-  (start, turns, printed): (Text, List<Text>, Text) = each(
-    (
-      "2",
-      ["lllp{four_flags}77hhhhh\r"],
-      "Hills 1: 180 correctly enclosed, 35 wrongly enclosed, 32 missed. Match: 72%\n",
-    ),
-    (
-      "42",
-      ["c{small_loop_from((5, 2))}", "apu{small_loop_from((21, 2))}"],
-      "Hills 41: 24 correctly enclosed, 10 wrongly enclosed, 154 missed. Match: 12%\n",
-    ),
-    (
-      "2",
-      [loop_on_hills_2, "mp\r", "p{loop_on_hills_1}"],
-      "Hills 1: 11 correctly enclosed, 1 wrongly enclosed, 201 missed. Match: 5%\n",
-    ),
-  )
-  Env.arguments = [start]
-  type_slowly([briefing] + turns.map(keys => keys[..]) + ["q"])
-  expect main() == 0 and Stdout.out.ends_with(printed)
+test "a score is printed though she has gone on to another try" {
+  expect play(42, ["{briefing}{loop_on(42, small_loop)}", each("n", "p", "r", "m")]) == 0
+  expect printout() == printed([small_loop_on_42])
 }
 
 test "p adds nothing to what's printed, and takes nothing away" {
-  run_as_written()
-  Env.arguments = ["3"]
-  gauge = site.Site.new(3).gauge
-  key = each("", "p")
-  type_slowly(["{briefing}{small_loop_from((grid.column(gauge), grid.row(gauge)))}", key, "q"])
-  expect main() == 0
+  expect play(3, ["{briefing}{loop_on(3, small_loop)}", each("", "p")]) == 0
   expect printout() == "Hills 3: 18 correctly enclosed, 0 wrongly enclosed, 214 missed. Match: 7%\n"
 }
 
-test "seeing the answer, leaving and coming back doesn't make a first try" {
-  run_as_written()
-  Env.arguments = ["1"]
-  (away, back) = each(("an", "p"), ("ap{any_loop}", "n"), ("arp{any_loop}", "n"))
-  type_slowly(["{briefing}{loop_on_hills_1}", away, "{back}{loop_on_hills_1}", "q"])
-  expect main() == 0
-  expect Stdout.out.ends_with(
-    "Hills 1: 11 correctly enclosed, 1 wrongly enclosed, 201 missed. Match: 5% (retry)\n"
-  )
-}
-
-test "hills that she passed through without a storm are still a first try" {
-  run_as_written()
-  Env.arguments = ["2"]
-  type_slowly(["{briefing}pjfup{any_loop}", "n{loop_on_hills_1}", "q"])
-  expect main() == 0
-  expect Stdout.out.ends_with(
-    "Hills 1: 11 correctly enclosed, 1 wrongly enclosed, 201 missed. Match: 5%\n"
-  )
-}
-
-// All that the program printed once it had given the terminal back.
-fn printout() -> Text {
-  (Stdout.out.cut_bytes("\x1b[?1049l").1 else panic("it kept the screen")).utf8_lossy()
-}
-
-const small_loop_on_42 =
-  "Hills 42: 32 correctly enclosed, 0 wrongly enclosed, 135 missed. Match: 19%"
-
-test "a score is printed though she has gone on to another try" {
-  run_as_written()
-  Env.arguments = ["42"]
-  type_slowly(["{briefing}{small_loop_from((5, 2))}", each("n", "p", "r", "m"), "q"])
-  expect main() == 0 and printout() == "{small_loop_on_42}\n"
-}
-
 test "each loop is printed in its turn, with its own hills and its own (retry)" {
-  run_as_written()
-  Env.arguments = ["42"]
-  (on_42, on_41) = (small_loop_from((5, 2)), small_loop_from((21, 2)))
-  type_slowly(["{briefing}{on_42}", "p{on_41}", "n{on_42}", "rq"])
-  expect main() == 0
-  expect printout() == """
-    {small_loop_on_42}
-    Hills 41: 24 correctly enclosed, 10 wrongly enclosed, 154 missed. Match: 12%
-    {small_loop_on_42} (retry)
-
-    """
+  (on_42, on_41) = (loop_on(42, small_loop), loop_on(41, small_loop))
+  expect play(42, ["{briefing}{on_42}", "p{on_41}", "n{on_42}", "rq"]) == 0
+  expect printout() == printed([small_loop_on_42, small_loop_on_41, as_retry(small_loop_on_42)])
 }
 
 test "Ctrl-C in a mended loop's storm prints that loop and the one before" {
-  run_as_written()
-  Env.arguments = ["1"]
-  type_slowly(["{briefing}{loop_on_hills_1}", "muu{four_flags}77hhhhh\r"])
-  Stdin.after(22s, "\x03")
-  expect main() == 130 and last_screen().text().contains("skip the storm")
-  expect printout() == """
-    Hills 1: 11 correctly enclosed, 1 wrongly enclosed, 201 missed. Match: 5%
-    Hills 1: 180 correctly enclosed, 35 wrongly enclosed, 32 missed. Match: 72% (retry)
-
-    """
+  turns: List<Text> = ["{briefing}{loop_on(1, near_gauge)}", "\x1b", "muu{loop_on(1, four_flags)}"]
+  expect play(1, turns, :ctrl_c, a_moment) == 130 and last_lines()[23].contains("skip the storm")
+  expect printout() == printed([near_gauge_on_1, as_retry(four_flags_on_1)])
 }
 
-// The line for `any_loop` on these hills, counted from their routes. Its rope fences in nothing.
-fn line_for_any_loop(hills: u32, is_retry: Bool) -> Text {
-  place = site.Site.new(hills)
-  catchment = grid.all_cells.filter(cell => place.drainage.route(cell).has(place.gauge))
-  roped = [0, grid.columns, grid.columns + 1].map(offset => place.gauge + offset)
-  correct = catchment.count(cell => roped.has(cell))
-  (wrong, missed) = (roped.size - correct, catchment.size - correct)
-  counts = "{correct} correctly enclosed, {wrong} wrongly enclosed, {missed} missed"
-  mark = if is_retry { " (retry)" } else { "" }
-  "Hills {hills}: {counts}. Match: {100 * correct / (correct + wrong + missed)}%{mark}\n"
+// Which of them are retries
+
+test "a retry's score says so, under the map and as printed" {
+  keys = loop_on(1, near_gauge)
+  var lines: List<Text> = [near_gauge_on_1]
+  retry = each("", "r{keys}", "ar{keys}")
+  if retry != "" { lines.push(as_retry(near_gauge_on_1)) }
+  expect play(1, ["{briefing}{keys}", retry]) == 0 and printout() == printed(lines)
+  expect lines.last() == "Hills 1: {last_lines()[21]}"
+}
+
+test "a loop that was reworked before the storm is printed as a first try" {
+  keys = loop_from(gauge_of(1), four_flags, [(cell_at(25, 15), "g"), (cell_at(22, 15), "f")])
+  expect play(1, ["{briefing}{keys}"]) == 0
+  expect printout()
+    == "Hills 1: 180 correctly enclosed, 17 wrongly enclosed, 32 missed. Match: 78%\n"
+}
+
+test "a loop that was mended after the storm is printed as a retry" {
+  mending = loop_from(gauge_of(1), [], [(cell_at(25, 15), "mg"), (cell_at(19, 15), "f")])
+  expect play(1, ["{briefing}{loop_on(1, four_flags)}", "a{mending}"]) == 0
+  expect printout() == printed([
+    four_flags_on_1,
+    "Hills 1: 170 correctly enclosed, 9 wrongly enclosed, 42 missed. Match: 76% (retry)",
+  ])
+}
+
+test "the hills after a retry are a first try" {
+  keys = loop_on(1, near_gauge)
+  expect play(1, ["{briefing}{keys}", "r{keys}", "n{loop_on(2, small_loop)}"]) == 0
+  expect not last_screen().text().contains("(retry)")
+  expect printout() == printed([near_gauge_on_1, as_retry(near_gauge_on_1), small_loop_on_2])
+}
+
+test "a score on the previous hills is printed with their number, as a first try" {
+  (start, turns, lines): (u32, List<Text>, List<Text>) = each(
+    (2, ["lllp{loop_on(1, four_flags)}"], [four_flags_on_1]),
+    (
+      42,
+      ["c{loop_on(42, small_loop)}", "apu{loop_on(41, small_loop)}"],
+      [small_loop_on_42, small_loop_on_41],
+    ),
+    (
+      2,
+      [loop_on(2, small_loop), "mp\r", "p{loop_on(1, near_gauge)}"],
+      [small_loop_on_2, as_retry(small_loop_on_2), near_gauge_on_1],
+    ),
+  )
+  expect play(start, ["{briefing}"] + turns) == 0 and printout() == printed(lines)
+}
+
+test "seeing the answer, leaving and coming back doesn't make a first try" {
+  keys = loop_on(1, near_gauge)
+  (away, back, lines_away): (Text, Text, List<Text>) = each(
+    ("an", "p", []),
+    ("ap{any_loop}", "n", [any_loop_on(0)]),
+    ("arp{any_loop}", "n", [any_loop_on(0)]),
+  )
+  expect play(1, ["{briefing}{keys}", away, "{back}{keys}"]) == 0
+  expect printout()
+    == printed([near_gauge_on_1]) + printed(lines_away + [as_retry(near_gauge_on_1)])
+}
+
+test "hills that she passed through without a storm are still a first try" {
+  expect play(2, ["{briefing}pjfup{any_loop}", "n{loop_on(1, near_gauge)}"]) == 0
+  expect printout() == printed([any_loop_on(0), near_gauge_on_1])
+}
+
+test "going back and on before any storm uses up no first try, and prints nothing of its own" {
+  (start, keys, lines): (u32, Text, List<Text>) = each(
+    (0, "plllnnn{loop_on(2, small_loop)}", [small_loop_on_2]),
+    (42, "pn{loop_on(42, small_loop)}", [small_loop_on_42]),
+    (42, keys_along(gauge_of(42), [(cell_at(10, 10), "fnucn")]), []),
+  )
+  expect play(start, ["{briefing}{keys}"]) == 0 and printout() == printed(lines)
+}
+
+// Runs of many tries, drawn at random
+
+// What she may do once she has a score: nothing, see the answer, pour a cup, or be refused.
+table Aside | keys: Str {
+  nothing   | ""
+  answer    | "a"
+  cup       | "c"
+  refusal   | "f"
+}
+
+// How she starts her next try, and closes its loop.
+table NextTry | keys: Text     | hills_on: Int {
+  retry       | "r{any_loop}"  | 0
+  mend        | "m\r"          | 0
+  next_hills  | "n{any_loop}"  | 1
+  back        | "p{any_loop}"  | -1
+  two_back    | "pp{any_loop}" | -2
+  on_and_back | "np{any_loop}" | 0
+}
+
+type Round { aside: Aside, next_try: NextTry }
+type Rounds = List<Round> where it.size <= 4
+
+// The turns of a run, as far as its last loop's storm, and the lines that it has to print.
+type Plan { turns: List<Text>, lines: List<Text> }
+
+fn Plan.new(first: u32, rounds: Rounds) -> Plan {
+  var plan = Plan { turns: ["{briefing}{any_loop}"], lines: [any_loop_on(first)] }
+  var hills = first, seen = Set<u32>()
+  for round in rounds {
+    plan.turns.append(["\x1b", "{round.aside.keys}{round.next_try.keys}"])
+    seen.add(hills)
+    hills +%= u32.wrap(round.next_try.hills_on)
+    line = any_loop_on(hills)
+    plan.lines.push(if seen.has(hills) { as_retry(line) } else { line })
+  }
+
+  plan
+}
+
+test "a score is marked wherever it shows, just if she has seen those hills' storm before" (
+  first: u32,
+  rounds: Rounds,
+  last: Aside?,
+  stop: Stop,
+) {
+  set_time_limit(120s)
+  var plan = Plan.new(first, rounds)
+
+  // With no last aside, she leaves during the storm.
+  if last is some(aside) { plan.turns.append(["\x1b", aside.keys]) }
+  _ = play(first, plan.turns, stop, a_moment)
+  expect printout() == printed(plan.lines)
+
+  // A message can replace the score under the map, and the sidebar's is then the only one.
+  (lines, last_line) = (last_lines(), plan.lines[rounds.size])
+  expect lines[..21].any(line => line.contains("Match")) == (last is not none)
+  expect lines[..21].any(line => line.contains("(retry)"))
+    == (last is not none and last_line.ends_with("(retry)"))
+  if last is some(:nothing) { expect last_line.cut_text(": ").1 == lines[21] }
 }
 
 // What she does between closing her last loop and the program's end.
@@ -418,78 +431,20 @@ table Parting  | keys: List<Text> {
   with_score   | ["\x1b"]
   closes_again | ["\x1b", "\r"]
   in_briefing  | ["\x1b", "?"]
-  retrying     | ["\x1b", "rjflf7"]
+  retrying     | ["\x1b", "r{any_loop.trim_suffix("\r")}"]
   mending      | ["\x1b", "m"]
   gone_on      | ["\x1b", "n"]
   gone_back    | ["\x1b", "pc"]
 }
 
-type Exit = quit | ctrl_c | signal
-
 test "however a run goes and ends, it prints each loop that she closed, once and in order" (
   first: u32,
   rounds: Rounds,
   parting: Parting,
-  exit: Exit,
+  stop: Stop,
 ) {
   set_time_limit(120s)
-  run_as_written()
-  Env.arguments = ["{first}"]
-  var turns: List<Text> = ["{briefing}{any_loop}"], hills = first, seen = Set<u32>()
-  var lines = line_for_any_loop(first, false)
-  for round in rounds {
-    turns.append(["\x1b", "{round.aside.keys}{round.next_try.keys}"])
-    seen.add(hills)
-    hills +%= u32.wrap(round.next_try.hills_on)
-    lines.add(line_for_any_loop(hills, seen.has(hills)))
-  }
-
-  turns.extend(parting.keys)
-  for i, keys in turns { Stdin.after(1s + 100ms * i, keys) }
-  end = 1s + 100ms * turns.size
-  match exit {
-    :quit => Stdin.after(end, "q")
-    :ctrl_c => Stdin.after(end, "\x03")
-    :signal => Signals.after(end, :term)
-  }
-
-  _ = main()
-  expect printout() == lines
-}
-
-test "going back and on before any storm uses up no first try, and prints nothing of its own" {
-  run_as_written()
-  (start, keys, printed): (Text, Text, Text) = each(
-    (
-      "0",
-      "plllnnn{small_loop_from((2, 13))}",
-      "Hills 2: 21 correctly enclosed, 0 wrongly enclosed, 152 missed. Match: 12%\n",
-    ),
-    ("42", "pn{small_loop_from((5, 2))}", "{small_loop_on_42}\n"),
-    ("42", "33333jjjfnucn", ""),
-  )
-  Env.arguments = [start]
-  type_slowly(["{briefing}{keys}", "q"])
-  expect main() == 0 and printout() == printed
-}
-
-test "she can play with Caps Lock on, a line feed for Enter and Ctrl-H for Backspace" {
-  run_as_written()
-  Env.arguments = ["42"]
-  turns = ["\n", "\n", "LLLLLJJJJJJJJF", "\x08", "FLLLLLF", "HHHHHHHHHHKKKKKKKK\n", "N", "Q"]
-  (played, sight) = each(
-    (1, "(2 of 2)"),
-    (2, "@G"),
-    (3, "Flags left 29"),
-    (4, "Flags left 30"),
-    (7, "skip the storm"),
-    (8, "Hills 42"),
-  )
-  for i, keys in turns[..played] { Stdin.after(1s + 100ms * i, keys) }
-
-  // This ends the run where it stands, unless Q already has.
-  Stdin.after(2s, "\x03")
-  expect main() == if played == 8 { 0 } else { 130 }
-  expect last_screen().text().contains(sight)
-  expect printout() == if played >= 7 { "{small_loop_on_42}\n" } else { "" }
+  plan = Plan.new(first, rounds)
+  _ = play(first, plan.turns + parting.keys, stop, a_moment)
+  expect printout() == printed(plan.lines)
 }
