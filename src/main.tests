@@ -145,6 +145,21 @@ test "hills that aren't a number in range are refused" {
   expect main() == 2 and Terminal.mode is :normal
 }
 
+test "the number of the hills may have leading zeros" {
+  Env.arguments = ["007"]
+  expect play(none, [briefing]) == 0 and last_lines()[0].ends_with("Hills 7")
+}
+
+test "a second argument is refused" {
+  Env.arguments = ["1", "2"]
+  expect main() == 2 and Log.lines.any(line => line.contains("too many arguments"))
+}
+
+test "CR LF is two Enters, which pass the whole briefing, but close a loop only once" {
+  expect play(42, ["\r\n", "{loop_on(42, small_loop)}\n"], pause: 1s) == 0
+  expect last_lines()[23].contains("skip the storm") and printout() == printed([small_loop_on_42])
+}
+
 test "she can play with Caps Lock on, a line feed for Enter and Ctrl-H for Backspace" {
   // She plants the small loop, but undoes its first flag and plants that again. Then N goes on.
   turns: List<Text> = [
@@ -284,6 +299,14 @@ test "Ctrl-C in a mended loop's storm prints that loop and the one before" {
   turns: List<Text> = ["{briefing}{loop_on(1, near_gauge)}", "\x1b", "muu{loop_on(1, four_flags)}"]
   expect play(1, turns, :ctrl_c, a_moment) == 130 and last_lines()[23].contains("skip the storm")
   expect printout() == printed([near_gauge_on_1, as_retry(four_flags_on_1)])
+}
+
+test "q prints her loops from a window that has become too small" {
+  Terminal.after(50s, 40, 10)
+  Signals.after(50s, :winch)
+  expect play(42, ["{briefing}{loop_on(42, small_loop)}", "m\r", ""]) == 0
+  expect last_screen().text().contains("Make the window")
+  expect printout() == printed([small_loop_on_42, as_retry(small_loop_on_42)])
 }
 
 // Which of them are retries
