@@ -7,7 +7,7 @@ import ./rope
 import ./score { Score, Verdict }
 import ./site { Site }
 import ./storm { Storm }
-import ./survey { Cup, Refusal, Survey, is_truthful }
+import ./survey { Cup, Leaving, Refusal, Survey, is_truthful }
 
 // What the learner is told about her last action.
 pub type Notice =
@@ -64,7 +64,7 @@ pub type App {
   // So are a storm's marks, on a first try.
   claim @is_retry or @survey.last_storm is none
   // Only a new try gives a cup back, swaps the hills or undoes a score.
-  claim every method except [try_again, mend, next_hills, previous_hills] {
+  claim every method except [try_again, mend, leave_hills] {
     (old @survey.cups).is_prefix_of(@survey.cups)
       and identical(@survey.site, old @survey.site)
       and (old @survey.outcome is none or @survey.outcome == old @survey.outcome)
@@ -246,74 +246,86 @@ pub fn App.toggle_answer(edit self) {
   @shows_answer = not @shows_answer
 }
 
-// A new try, from the gauge of the hills with this number.
-fn App.afresh_on(take self, seed: u32) -> App {
-  is_retry = @closed_loops.any(closed => closed.seed == seed)
-  App { ..App.new(seed, @palette), look: @look, is_retry, closed_loops: @closed_loops }
+// A new try starts at the gauge of the hills with some number, or from the loop that she closed.
+type Start = at_gauge(u32) | from_closed_loop
+
+// Every try after the first is made here. A field that has to last the whole run is carried over
+// below, and any other goes back to its default.
+fn App.with_new_try(take self, start: Start) -> App {
+  proved require start is :at_gauge(_) or @survey.outcome is not none
+
+  last_seed = @survey.site.seed
+  survey = match start {
+    :at_gauge(hills) => Survey.new(Site.new(hills))
+    :from_closed_loop => @survey.reopened()
+  }
+
+  seed = survey.site.seed
+  App {
+    palette: @palette,
+    look: @look,
+    is_retry: @closed_loops.any(closed => closed.seed == seed),
+    closed_loops: @closed_loops,
+    relief: if seed == last_seed { @relief } else { Frozen.of(Relief.new(survey.site)) },
+    survey,
+  }
+}
+
+// She sees the map in this look, with no briefing or answer over it.
+spec fn App.shows_map_in(self, look: Look) -> Bool {
+  @look == look and @briefing is none and not @shows_answer
 }
 
 pub fn App.try_again(edit self) {
   proved require @survey.outcome is not none
-  claim @is_retry
+  claim @is_retry and @shows_map_in(old @look)
+  claim identical(@survey, Survey.new(old @survey.site))
 
-  self = @afresh_on(@survey.site.seed)
+  self = @with_new_try(:at_gauge(@survey.site.seed))
 }
 
 pub fn App.mend(edit self) {
   proved require @survey.outcome is not none
-  claim @is_retry and not @shows_answer
+  claim @is_retry and @shows_map_in(old @look)
   claim @survey.outcome is none and @survey.last_storm == old @survey.outcome
   claim @survey.flags == old @survey.flags and @survey.history == old @survey.history
   claim @survey.walker == old @survey.walker and @survey.cups.is_empty()
   claim identical(@survey.site, old @survey.site)
 
-  self = App {
-    palette: @palette,
-    look: @look,
-    relief: @relief,
-    survey: @survey.reopened(),
-    is_retry: true,
-    closed_loops: @closed_loops,
-  }
+  self = @with_new_try(:from_closed_loop)
 }
 
 // The hills go on in order, so a class that starts together stays together.
-pub fn App.next_hills(edit self) {
+pub fn App.leave_hills(edit self, way: Leaving) {
   claim @is_refused() == (old @survey.outcome is none and not (old @survey).is_untouched())
   claim if @is_refused() {
     identical(self, App { ..old self, notice: @notice })
   } else {
-    @survey.site.seed == (Int(old @survey.site.seed) + 1) % (1 << 32)
-      and identical(@survey, Survey.new(@survey.site))
+    identical(@survey, Survey.new(@survey.site))
+      and @shows_map_in(old @look)
       and @is_retry == any closed in old @closed_loops { closed.seed == @survey.site.seed }
   }
 
-  if @survey.reason_not_to_leave(:going_on) is some(refusal) {
+  claim @is_refused() or match way {
+    :going_on => is_next(old @survey.site.seed, @survey.site.seed)
+    :going_back => is_next(@survey.site.seed, old @survey.site.seed)
+  }
+
+  if @survey.reason_not_to_leave(way) is some(refusal) {
     @notice = :refused(refusal)
     return
   }
 
-  self = @afresh_on(@survey.site.seed +% 1)
-}
-
-pub fn App.previous_hills(edit self) {
-  claim @is_refused() == (old @survey.outcome is none and not (old @survey).is_untouched())
-  claim if @is_refused() {
-    identical(self, App { ..old self, notice: @notice })
-  } else {
-    (Int(@survey.site.seed) + 1) % (1 << 32) == old @survey.site.seed
-      and identical(@survey, Survey.new(@survey.site))
-      and @look == old @look
-      and @briefing is none
+  seed = match way {
+    :going_on => @survey.site.seed +% 1
+    :going_back => @survey.site.seed -% 1
   }
 
-  if @survey.reason_not_to_leave(:going_back) is some(refusal) {
-    @notice = :refused(refusal)
-    return
-  }
-
-  self = @afresh_on(@survey.site.seed -% 1)
+  self = @with_new_try(:at_gauge(seed))
 }
+
+// After the last hills come the first again.
+spec fn is_next(earlier: u32, later: u32) -> Bool { later == (Int(earlier) + 1) % (1 << 32) }
 
 // The score, which is kept back while the storm is running.
 pub fn App.final_score(self) -> Score? {

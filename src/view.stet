@@ -137,8 +137,8 @@ fn handle_keys(edit app: App) {
   if is_pressed(:enter) { app.close_loop() }
   if is_pressed(:char('v')) { app.toggle_look() }
   if is_pressed(:char('?')) { app.briefing = :rules }
-  if is_pressed(:char('n')) { app.next_hills() }
-  if is_pressed(:char('p')) { app.previous_hills() }
+  if is_pressed(:char('n')) { app.leave_hills(:going_on) }
+  if is_pressed(:char('p')) { app.leave_hills(:going_back) }
 
   // These wait for the score, so that a stray key can't spoil a loop or throw it away.
   if app.survey.outcome is not none {
