@@ -7,7 +7,7 @@ import ./rope
 import ./score { Score, Verdict }
 import ./site { Site }
 import ./storm { Storm }
-import ./survey { Cup, Leaving, Refusal, Survey, is_truthful }
+import ./survey { Cup, Leaving, Outcome, Refusal, Survey, is_truthful }
 
 // What the learner is told about her last action.
 pub type Notice =
@@ -50,6 +50,8 @@ pub type App {
   // The page of the briefing that she's reading.
   pub briefing: briefing.Page? = none,
 }
+  // However she reached these hills, they're the ones that their number makes.
+  claim identical(@survey.site, Site.new(@survey.site.seed))
   // Whatever water she's shown, or told about, runs by these hills' own routes.
   claim if @pouring is some(pouring) {
     is_truthful(pouring.cup, @survey.site) and pouring.step < pouring.cup.route.size
@@ -59,42 +61,47 @@ pub type App {
   // The hills are only shaded on a terminal that can show them.
   claim @look is :digits or @palette is :ansi256 | :true_color
   claim every method { @palette == old @palette }
-  // The answer is kept from her until her loop is closed.
+  // The answer is kept from her until her loop is closed. So are a storm's marks, on a first try.
   claim not @shows_answer or @survey.outcome is not none
-  // So are a storm's marks, on a first try.
   claim @is_retry or @survey.last_storm is none
-  // Only a new try gives a cup back, swaps the hills or undoes a score.
+  // Only the ways to a new try give a cup back, swap the hills or undo a score.
   claim every method except [try_again, mend, leave_hills] {
-    (old @survey.cups).is_prefix_of(@survey.cups)
-      and identical(@survey.site, old @survey.site)
+    goes_on_from(old @survey, @survey)
       and (old @survey.outcome is none or @survey.outcome == old @survey.outcome)
   }
-  // Nothing throws away an open loop that has a flag in it, or that she has spent a cup on.
+  // Not even those do it to an open loop that has a flag in it, or that she has spent a cup on.
   claim every method {
     if old @survey.outcome is none and not (old @survey).is_untouched() {
-      (old @survey.cups).is_prefix_of(@survey.cups) and identical(@survey.site, old @survey.site)
+      goes_on_from(old @survey, @survey)
     }
   }
-  // However she reached these hills, they're the ones that their number makes.
-  claim identical(@survey.site, Site.new(@survey.site.seed))
-  // Whatever follows a score on the same hills is a retry, however much later, and nothing else is.
-  claim (any closed in @closed_loops { closed.seed == @survey.site.seed })
-    == (@is_retry or @survey.outcome is not none)
-  claim every method { @survey.outcome is none or @is_retry == old @is_retry }
-  // Closing a loop adds it to her list, and nothing else changes that list.
+  // What she hands in: closing a loop adds it to her list, and nothing else changes that list.
   claim every method {
     if old @survey.outcome is none and @survey.outcome is some(outcome) {
-      @closed_loops
-        == old @closed_loops
-          + [ClosedLoop { seed: @survey.site.seed, score: outcome.score, is_retry: @is_retry }]
+      @closed_loops == old @closed_loops + [as_closed(@survey, outcome, @is_retry)]
     } else {
       @closed_loops == old @closed_loops
     }
   }
-  // In what she hands in, just the first loop on any hills counts as a first try.
+  // The rule for retries: each loop in that list is one just if an earlier loop was on its hills.
   claim every i in 0..@closed_loops.size {
     @closed_loops[i].is_retry == any j in 0..i { @closed_loops[j].seed == @closed_loops[i].seed }
   }
+  // The try on her screen follows that rule too. While it's open, it's judged as the list's next
+  // entry will be, and once it's closed, it's the list's last.
+  claim match @survey.outcome {
+    none => @is_retry == any closed in @closed_loops { closed.seed == @survey.site.seed }
+    some(outcome) => @closed_loops.last() == as_closed(@survey, outcome, @is_retry)
+  }
+
+// She's on the same hills, and every cup that she had spent is still spent.
+spec fn goes_on_from(earlier: Survey, later: Survey) -> Bool {
+  earlier.cups.is_prefix_of(later.cups) and identical(later.site, earlier.site)
+}
+
+spec fn as_closed(survey: Survey, outcome: Outcome, is_retry: Bool) -> ClosedLoop {
+  ClosedLoop { seed: survey.site.seed, score: outcome.score, is_retry }
+}
 
 pub fn App.new(seed: u32, palette: ColorSupport) -> App {
   claim result.survey.site.seed == seed and not result.is_retry
