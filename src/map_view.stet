@@ -7,7 +7,7 @@ import ./marks { Mark }
 import ./paint { Paint }
 import ./rope
 import ./score { Verdict }
-import ./survey { Grab, Survey }
+import ./survey { Rigging }
 
 // At most one mark for each cell. A later mark replaces an earlier one.
 type Layer = [Mark?; grid.cell_count]
@@ -76,52 +76,31 @@ fn marks_on(is_walker: Bool, gear: Mark?, water: Mark?) -> List<Mark> {
   }
 }
 
-// The rope's loose end shows where it would lie if she tied it where she stands.
+// Loose rope shows where it would lie if she tied it where she stands.
 fn gear_marks(app: App) -> Layer {
   survey = app.survey
-  if survey.carried is some(grab) { return gear_while_carrying(survey, grab) }
-
-  flags = if app.shows_answer { survey.site.answer } else { survey.flags }
-  var layer = empty_layer
-  if survey.outcome is none {
-    if not survey.is_mending() {
-      mark_loose_rope(edit layer, survey.last_post(), survey.walker)
-    }
-
-    mark_area(edit layer, rope.along(survey.posts()), :rope)
+  (gauge, walker) = (survey.site.gauge, survey.walker)
+  rigging = if app.shows_answer {
+    Rigging { laid: [[gauge] + survey.site.answer + [gauge]] }
   } else {
-    mark_area(edit layer, rope.around(survey.site.gauge, flags), :rope)
+    survey.rigging()
   }
-
-  mark_posts(edit layer, survey.site.gauge, flags)
-  layer
-}
-
-// The rope is laid up to the flag before hers, and on from the one after. Between those it's loose.
-fn gear_while_carrying(survey: Survey, grab: Grab) -> Layer {
-  gauge = survey.site.gauge
-  before = [gauge] + grab.before(survey.flags)
-  var after = copy grab.after(survey.flags)
-  if survey.is_mending() { after.push(gauge) }
 
   var layer = empty_layer
-  mark_loose_rope(edit layer, before[before.size - 1], survey.walker)
-  if after.first() is some(post) { mark_loose_rope(edit layer, post, survey.walker) }
-  mark_area(edit layer, rope.along(before), :rope)
-  mark_area(edit layer, rope.along(after), :rope)
-  mark_posts(edit layer, gauge, before + [survey.walker] + after)
-  layer
-}
-
-fn mark_loose_rope(edit layer: Layer, post: Cell, walker: Cell) {
-  for cell in rope.stretch(post, walker) {
-    if cell != walker { layer[cell] = :loose_rope }
+  for post in rigging.loose_from {
+    for cell in rope.stretch(post, walker) {
+      if cell != walker { layer[cell] = :loose_rope }
+    }
   }
-}
 
-fn mark_posts(edit layer: Layer, gauge: Cell, posts: [Cell]) {
-  for post in posts { layer[post] = :flag }
+  for posts in rigging.laid { mark_area(edit layer, rope.along(posts), :rope) }
+  for posts in rigging.laid {
+    for post in posts { layer[post] = :flag }
+  }
+
+  if survey.carried is not none { layer[walker] = :flag }
   layer[gauge] = :gauge
+  layer
 }
 
 // Each cup leaves a trail, and its answer where it was poured. A running cup has no answer yet. The

@@ -47,11 +47,15 @@ pub data Mistakes { wrong: Area, missed: Area }
 pub data Grab { place: Size, is_new: Bool }
 
 // The flags that come before the one in her hand, and those that come after it.
-pub fn Grab.before(self, flags: [Cell]) -> [Cell] { flags[..@place] }
+fn Grab.before(self, flags: [Cell]) -> [Cell] { flags[..@place] }
 
-pub fn Grab.after(self, flags: [Cell]) -> [Cell] {
+fn Grab.after(self, flags: [Cell]) -> [Cell] {
   if @is_new { flags[@place..] } else { flags[@place + 1..] }
 }
+
+// How her rope lies. Each length that's laid is given by its posts, and from some posts it runs
+// loose to wherever she stands.
+pub data Rigging { laid: List<List<Cell>>, loose_from: List<Cell> = [] }
 
 pub type Survey {
   pub readonly site: Site,
@@ -127,11 +131,28 @@ pub fn Survey.flags_left(self) -> Int {
 pub fn Survey.cups_left(self) -> Int { cups_in_canteen - @cups.size }
 
 // Where the loose end of the rope is tied.
-pub fn Survey.last_post(self) -> Cell { @flags.last() else @site.gauge }
+fn Survey.last_post(self) -> Cell { @flags.last() else @site.gauge }
 
-// What the laid rope is tied to, in order, until the storm. While she mends, it has no loose end.
-pub fn Survey.posts(self) -> List<Cell> {
-  if @is_mending() { [@site.gauge] + @flags + [@site.gauge] } else { [@site.gauge] + @flags }
+// Once she has closed her loop, its rope runs on to the gauge, and it stays so while she mends.
+fn Survey.is_tied_back(self) -> Bool { @outcome is not none or @is_mending() }
+
+// What the laid rope is tied to, in order.
+fn Survey.posts(self) -> List<Cell> {
+  if @is_tied_back() { [@site.gauge] + @flags + [@site.gauge] } else { [@site.gauge] + @flags }
+}
+
+// A flag in her hand parts the rope, and each side runs loose to her. Otherwise only its far end
+// can be loose.
+pub fn Survey.rigging(self) -> Rigging {
+  posts = @posts()
+  grab = @carried else return Rigging {
+    laid: [posts],
+    loose_from: if @is_tied_back() { [] } else { [@last_post()] },
+  }
+
+  (before, after) = (posts[..1] + grab.before(posts[1..]), copy grab.after(posts[1..]))
+  loose_from = before.last_items(1) + after.first_items(1)
+  Rigging { laid: [before, after], loose_from }
 }
 
 pub fn Survey.has_tested(self, cell: Cell) -> Bool { @cups.any(cup => cup.source == cell) }
