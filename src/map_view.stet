@@ -16,9 +16,11 @@ const empty_layer: Layer = [none; grid.cell_count]
 
 pub fn draw(edit frame: Frame, app: App) {
   gear = gear_marks(app)
-  water = water_marks(app)
+  (cups, mistakes, storm) = (cup_marks(app), mistake_marks(app), storm_marks(app))
   for cell in grid.all_cells {
-    shown = marks_on(cell == app.survey.walker, gear[cell], water[cell])
+    // A cup covers the mark of a mistake, and that covers the storm's water.
+    finding = cups[cell] else mistakes[cell] else storm[cell]
+    shown = marks_on(cell == app.survey.walker, gear[cell], finding)
     match app.look {
       :shaded => draw_shaded(edit frame, app, cell, shown)
       :digits => draw_digit(edit frame, app, cell, shown)
@@ -38,7 +40,7 @@ fn draw_shaded(edit frame: Frame, app: App, cell: Cell, shown: [Mark]) {
     if shown.get(side) is some(mark) {
       // A blend of two rounded colors would leave the scale again.
       ground = if is_rounded { upper } else { upper.mix(lower, 0.5) }
-      frame.put(x, y, mark.glyph, mark.style(ground))
+      frame.put(x, y, mark.glyph, mark.style(ground, verdict))
     } else {
       frame.put(x, y, "▀", Style { color: upper.color(), background: lower.color() })
     }
@@ -67,12 +69,12 @@ fn weathered(ground: Paint, app: App, verdict: Verdict?) -> Paint {
   if app.storm is none { ground } else { ground.without_warmth().mix(paint.black, 0.45) }
 }
 
-// A cell has room for two marks. She hides her gear, and not the water that she's watching.
-fn marks_on(is_walker: Bool, gear: Mark?, water: Mark?) -> List<Mark> {
+// A cell has room for two marks. She hides her gear, and not what the water has shown there.
+fn marks_on(is_walker: Bool, gear: Mark?, finding: Mark?) -> List<Mark> {
   if is_walker {
-    [some(Mark.walker), water else gear].filter_map(mark => mark)
+    [some(Mark.walker), finding else gear].filter_map(mark => mark)
   } else {
-    [gear, water].filter_map(mark => mark)
+    [gear, finding].filter_map(mark => mark)
   }
 }
 
@@ -103,26 +105,34 @@ fn gear_marks(app: App) -> Layer {
   layer
 }
 
-// Each cup leaves a trail, and its answer where it was poured. A running cup has no answer yet. The
-// storm washes those away, and marks her mistakes. While she mends, new cups cover those marks.
-fn water_marks(app: App) -> Layer {
+fn storm_marks(app: App) -> Layer {
   var layer = empty_layer
   if app.storm is some(storm) {
     mark_area(edit layer, storm.rain(), :rain)
     mark_area(edit layer, storm.drops(), :runoff)
   }
 
-  for cell in grid.all_cells {
-    if app.verdict(cell) is some(verdict) and marks.for_verdict(verdict) is some(mark) {
-      layer[cell] = mark
+  layer
+}
+
+// Those that the storm has found so far or, while she mends, those that she hasn't put right.
+fn mistake_marks(app: App) -> Layer {
+  var layer = empty_layer
+  if app.survey.unmended() is some(mistakes) {
+    mark_area(edit layer, mistakes.wrong, :wrong)
+    mark_area(edit layer, mistakes.missed, :missed)
+  } else {
+    for cell in grid.all_cells {
+      if app.verdict(cell) is some(verdict) { layer[cell] = marks.for_verdict(verdict) }
     }
   }
 
-  if app.survey.unmended() is some(mistakes) {
-    mark_area(edit layer, mistakes.wrong, :still_wrong)
-    mark_area(edit layer, mistakes.missed, :still_missed)
-  }
+  layer
+}
 
+// Each cup leaves a trail, and its answer where it was poured. A running cup has no answer yet.
+fn cup_marks(app: App) -> Layer {
+  var layer = empty_layer
   finished = app.finished_cups()
   for cup in finished { mark_trail(edit layer, cup.route) }
   if app.pouring is some(pouring) { mark_trail(edit layer, pouring.cup.route[..=pouring.step]) }

@@ -18,8 +18,6 @@ pub table Mark | glyph: Str | ink: Paint    | badge: Paint? | plain_ink: tui.Col
   runoff       | "•"        | trail_ink     | none          | :cyan
   wrong        | "x"        | hex(0x2b0000) | none          | :red
   missed       | "+"        | hex(0x2b1800) | none          | :yellow
-  still_wrong  | "x"        | paint.black   | none          | :red
-  still_missed | "+"        | paint.black   | none          | :yellow
   to_north     | "↑"        | trail_ink     | none          | :cyan
   to_east      | "→"        | trail_ink     | none          | :cyan
   to_south     | "↓"        | trail_ink     | none          | :cyan
@@ -43,21 +41,23 @@ pub table trail(dx: Int, dy: Int) -> Mark {
   _  | _  => panic("water only runs to a neighbor")
 }
 
-// A mark with no badge lets the ground show behind it, and turns pale where that's dark.
-pub fn Mark.style(self, ground: Paint) -> Style {
-  ink = if self is :still_wrong | :still_missed {
-    // These have no stain under them, and have to stand out from any land or water.
-    ground.clearest_ink()
-  } else if @badge is none and ground.is_dark() {
-    @ink.mix(paint.white, 0.85)
-  } else {
-    @ink
+// `stain` is the verdict that the storm has colored this ground with, if it has.
+pub fn Mark.style(self, ground: Paint, stain: Verdict?) -> Style {
+  Style {
+    color: @ink_on(ground, stain).color(),
+    background: (@badge else ground).color(),
+    bold: true,
   }
-
-  Style { color: ink.color(), background: (@badge else ground).color(), bold: true }
 }
 
-pub fn Mark.is_mistake(self) -> Bool { self is :wrong | :missed | :still_wrong | :still_missed }
+// A mistake's own ink only suits its stain. Without that, as when she mends, it has to stand out
+// from any land or water. Otherwise a mark with no badge turns pale where the ground is dark.
+fn Mark.ink_on(self, ground: Paint, stain: Verdict?) -> Paint {
+  if @is_mistake() and stain is none { return ground.clearest_ink() }
+  if @badge is none and ground.is_dark() { @ink.mix(paint.white, 0.85) } else { @ink }
+}
+
+pub fn Mark.is_mistake(self) -> Bool { self is :wrong | :missed }
 
 // For the map of digits, which keeps to the terminal's own colors.
 pub fn Mark.plain_style(self) -> Style {

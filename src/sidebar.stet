@@ -26,8 +26,8 @@ pub fn show(app: App) {
   if app.final_score() is some(score) { score_card(app.look, score, app.is_retry) }
   ui.spacer()
   if app.survey.is_mending() {
-    legend(app.look, :still_wrong, "still wrong")
-    legend(app.look, :still_missed, "still missed")
+    legend(app.look, :wrong, "still wrong")
+    legend(app.look, :missed, "still missed")
   }
 
   legend(app.look, :walker, "you")
@@ -57,7 +57,7 @@ fn score_card(look: Look, score: Score, is_retry: Bool) {
 fn score_line(look: Look, verdict: Verdict, count: Int) {
   ground = marks.stained(relief.tint(0.7), verdict)
   swatch = match marks.for_verdict(verdict) {
-    some(mark) => sample(look, mark, ground)
+    some(mark) => sample(look, mark, ground, verdict)
     none => Run {
       text: " ",
       style: Style { background: if look is :shaded { ground.color() } else { :cyan } },
@@ -85,13 +85,13 @@ fn reading(drainage: Drainage, cell: Cell) -> Text {
 }
 
 fn legend(look: Look, mark: Mark, meaning: Str) {
-  ui.styled_text([sample(look, mark, relief.tint(0.7)), Run { text: " {meaning}" }])
+  ui.styled_text([sample(look, mark, relief.tint(0.7), none), Run { text: " {meaning}" }])
 }
 
-fn sample(look: Look, mark: Mark, ground: Paint) -> Run {
+fn sample(look: Look, mark: Mark, ground: Paint, stain: Verdict?) -> Run {
   Run {
     text: mark.glyph,
-    style: if look is :shaded { mark.style(ground) } else { mark.plain_style() },
+    style: if look is :shaded { mark.style(ground, stain) } else { mark.plain_style() },
   }
 }
 
