@@ -2,7 +2,7 @@
 import colors { ColorSupport }
 import ./briefing
 import ./grid { Cell, Direction }
-import ./relief { Relief }
+import ./relief { Relief, Shades }
 import ./rope
 import ./score { Score, Verdict }
 import ./site { Site }
@@ -111,6 +111,8 @@ pub fn App.new(seed: u32, palette: ColorSupport) -> App {
   look: Look = if can_shade(palette) { :shaded } else { :digits }
   App { palette, look, relief: Frozen.of(Relief.new(site)), survey: Survey.new(site) }
 }
+
+pub fn App.shades(self) -> Shades { relief.shades_for(@palette) }
 
 pub fn App.is_refused(self) -> Bool { @notice is some(:refused(_) | :too_few_colors) }
 

@@ -5,6 +5,7 @@ import ./grid { Cell }
 import ./hills
 import ./marks { Mark }
 import ./paint { Paint }
+import ./relief { Shades }
 import ./rope
 import ./score { Verdict }
 import ./survey { Rigging }
@@ -31,16 +32,14 @@ pub fn draw(edit frame: Frame, app: App) {
 fn draw_shaded(edit frame: Frame, app: App, cell: Cell, shown: [Mark]) {
   verdict = app.verdict(cell)
 
-  // The storm mixes its own colors from the exact ones.
-  is_rounded = app.palette is :ansi256 and app.survey.outcome is none
+  // The storm mixes its own colors from the exact ones, on any terminal.
+  shades: Shades = if app.survey.outcome is none { app.shades() } else { :exact }
   for side in 0..2 {
     (x, y) = (2 * grid.column(cell) + side, grid.row(cell))
-    (top, bottom) = app.relief.half(cell, side, is_rounded)
+    (top, bottom) = app.relief.half(cell, side, shades)
     (upper, lower) = (weathered(top, app, verdict), weathered(bottom, app, verdict))
     if shown.get(side) is some(mark) {
-      // A blend of two rounded colors would leave the scale again.
-      ground = if is_rounded { upper } else { upper.mix(lower, 0.5) }
-      frame.put(x, y, mark.glyph, mark.style(ground, verdict))
+      frame.put(x, y, mark.glyph, mark.style(shades.blend(upper, lower), verdict))
     } else {
       frame.put(x, y, "▀", Style { color: upper.color(), background: lower.color() })
     }

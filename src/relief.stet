@@ -1,4 +1,5 @@
 // A shaded picture of the land, with two by two pixels for each cell.
+import colors { ColorSupport }
 import ./grid { Cell, cell_at, column, row }
 import ./hills
 import ./paint { Paint, hex }
@@ -41,6 +42,29 @@ const tints_of_256: List<Paint> = [
 
 const oklab_of_256: List<(F64, F64, F64)> = tints_of_256.map(color => color.to_oklab())
 
+// Land is drawn in its exact colors, or in the nearest of `tints_of_256`.
+pub type Shades = exact | rounded
+
+pub table shades_for(palette: ColorSupport) -> Shades {
+  :ansi256                                      => :rounded
+  :true_color or :ansi16 or :no_color or :plain => :exact
+}
+
+pub fn Shades.of_land(self, land: Paint) -> Paint {
+  match self {
+    :exact => land
+    :rounded => rounded(land)
+  }
+}
+
+// One color to stand for two pixels. A blend of two rounded ones would leave the scale again.
+pub fn Shades.blend(self, upper: Paint, lower: Paint) -> Paint {
+  match self {
+    :exact => upper.mix(lower, 0.5)
+    :rounded => upper
+  }
+}
+
 // The picture is also kept rounded to 256 colors, since that's slow to do for every frame.
 pub type Relief { pixels: List<Paint>, rounded_pixels: List<Paint> }
 
@@ -61,9 +85,9 @@ pub fn Relief.new(site: Site) -> Relief {
 }
 
 // The upper and lower pixels in the left (0) or right (1) half of a cell.
-pub fn Relief.half(self, cell: Cell, side: Int, is_rounded: Bool = false) -> (Paint, Paint) {
+pub fn Relief.half(self, cell: Cell, side: Int, shades: Shades = :exact) -> (Paint, Paint) {
   upper = 2 * row(cell) * width + 2 * column(cell) + side
-  pixels = if is_rounded { @rounded_pixels[..] } else { @pixels[..] }
+  pixels = if shades is :rounded { @rounded_pixels[..] } else { @pixels[..] }
   (pixels[upper], pixels[upper + width])
 }
 
@@ -76,7 +100,7 @@ pub fn tint(share: F64) -> Paint {
 
 // The nearest color for this land on a terminal with 256. Lightness counts double, since that's
 // what shows ridges and valleys.
-pub fn rounded(land: Paint) -> Paint {
+fn rounded(land: Paint) -> Paint {
   (lightness, a, b) = land.to_oklab()
   nearest = oklab_of_256.find_min_by(other => {
     (2.0 * (other.0 - lightness)).powi(2) + (other.1 - a).powi(2) + (other.2 - b).powi(2)

@@ -6,7 +6,7 @@ import ./drainage { Drainage }
 import ./grid { Cell }
 import ./marks { Mark }
 import ./paint { Paint }
-import ./relief
+import ./relief { Shades }
 import ./score { Score, Verdict }
 
 const heading = Style { bold: true }
@@ -39,11 +39,7 @@ pub fn show(app: App) {
     legend(app.look, :cup_out, "ran elsewhere")
   }
 
-  if app.look is :shaded {
-    height_scale(app.palette is :ansi256)
-  } else {
-    ui.label("0 low  9 high")
-  }
+  if app.look is :shaded { height_scale(app.shades()) } else { ui.label("0 low  9 high") }
 }
 
 fn score_card(look: Look, score: Score, is_retry: Bool) {
@@ -95,12 +91,10 @@ fn sample(look: Look, mark: Mark, ground: Paint, stain: Verdict?) -> Run {
   }
 }
 
-fn height_scale(is_rounded: Bool) {
+fn height_scale(shades: Shades) {
   tints = List.filled_by(7, i => relief.tint(F64(i) / 6.0))
-  swatches = tints.map(tint => Run {
-    text: " ",
-    style: Style { background: (if is_rounded { relief.rounded(tint) } else { tint }).color() },
-  })
+  swatches =
+    tints.map(tint => Run { text: " ", style: Style { background: shades.of_land(tint).color() } })
 
   ui.styled_text([Run { text: "low " }] + swatches + [Run { text: " high" }])
 }
