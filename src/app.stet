@@ -13,8 +13,8 @@ import ./survey { Cup, Leaving, Outcome, Refusal, Survey, is_truthful }
 pub type Notice =
   | refused(Refusal)
   | too_few_colors
-  | flag_pulled
   | flag_removed
+  | planting_undone
   | move_undone
   | removal_undone
   | cup_ran(Cup)
@@ -167,19 +167,20 @@ pub fn App.undo(edit self) {
   claim if @is_refused() { identical(@survey, old @survey) }
   claim @is_refused() or @survey.history + [@survey.flags] == old @survey.history
 
-  standing = @survey.flags.size
+  flags_before = @survey.flags.size
   @survey.undo() catch refusal {
     @notice = :refused(refusal)
     return
   }
 
-  @notice = if @survey.flags.size < standing {
-    :flag_pulled
-  } else if @survey.flags.size == standing {
-    :move_undone
-  } else {
-    :removal_undone
-  }
+  @notice = what_was_undone(flags_before, @survey.flags.size)
+}
+
+// Her history doesn't say what kind each change was, so that's inferred from the count of flags
+// before and after the undo. A flag that was added to the rope counts as planted.
+fn what_was_undone(flags_before: Size, flags_after: Size) -> Notice {
+  if flags_after < flags_before { return :planting_undone }
+  if flags_after == flags_before { :move_undone } else { :removal_undone }
 }
 
 pub fn App.pour(edit self) {

@@ -8,8 +8,8 @@ pub fn current(app: App) -> Text {
   match app.notice {
     some(:refused(refusal)) => explain(refusal)
     some(:too_few_colors) => "This terminal has too few colors for shaded hills."
-    some(:flag_pulled) => "Your latest flag is back in the bundle."
     some(:flag_removed) => "That flag is back in the bundle."
+    some(:planting_undone) => "Your latest flag is back in the bundle."
     some(:move_undone) => "The flag that you moved is back where it stood."
     some(:removal_undone) => "The flag that you removed is back in your loop."
     some(:cup_ran(cup)) => describe_cup(cup, app.survey)
@@ -80,7 +80,7 @@ table explain(refusal: Refusal) -> Str {
   :loop_is_closed                => "Your loop is closed, and the storm has judged it."
   :out_of_flags                  => "Your bundle is empty. Pull up a flag, or walk back to the gauge and close the loop."
   :rope_is_tied_here             => "The rope is already tied here. Walk on to plant the next flag."
-  :no_flag_planted               => "You haven't planted a flag."
+  :nothing_to_undo               => "You haven't planted a flag."
   :no_flag_here                  => "There's no flag here to remove."
   :neighbors_would_meet          => "Removing this flag would leave two in a row on one spot. Remove one of those first."
   :nothing_to_grab               => "There's nothing to grab here. Stand on a flag, or on rope that's laid (●)."

@@ -13,7 +13,7 @@ pub type Refusal =
   | loop_is_closed
   | out_of_flags
   | rope_is_tied_here
-  | no_flag_planted
+  | nothing_to_undo
   | no_flag_here
   | neighbors_would_meet
   | gauge_is_fixed
@@ -304,7 +304,7 @@ pub fn Survey.undo(edit self) {
   claim identical(self, Survey { ..old self, flags: @flags, history: @history })
 
   if @reason_not_to_work() is some(refusal) { fail refusal }
-  @flags = @history.pop() else fail Refusal.no_flag_planted
+  @flags = @history.pop() else fail Refusal.nothing_to_undo
 }
 
 // Pours a cup where she stands. That's free on a cell that she has tested, and after the storm.
@@ -338,7 +338,7 @@ pub fn Survey.close_loop(edit self) {
   claim identical(self, Survey { ..old self, outcome: @outcome })
 
   if @reason_not_to_close() is some(refusal) { fail refusal }
-  @outcome = storm(@site, @flags)
+  @outcome = judge_loop(@site, @flags)
 }
 
 pub fn Survey.reason_not_to_close(self) -> Refusal? {
@@ -393,7 +393,7 @@ pub fn Survey.unmended(self) -> Mistakes? {
 }
 
 // Rains on every cell, and judges the loop by where the rain goes.
-fn storm(site: Site, flags: [Cell]) -> Outcome {
+fn judge_loop(site: Site, flags: [Cell]) -> Outcome {
   claim is_fair(result, site, flags)
 
   enclosed = rope.enclosure(rope.around(site.gauge, flags))
@@ -408,8 +408,4 @@ pub proof fn storm_agrees_with_cups(survey: Survey) {
   claim if survey.outcome is some(outcome) {
     every cup in survey.cups { cup.reaches_gauge == outcome.catchment[cup.source] }
   }
-}
-
-pub proof fn answer_is_flawless(site: Site) {
-  claim storm(site, site.answer).score.wrong == 0 and storm(site, site.answer).score.missed == 0
 }

@@ -46,7 +46,7 @@ test "there are ten cups, and watching one again is free" {
 
 test "there are thirty flags, and one that's pulled up can be planted again" {
   var survey = Survey.new(Site.new(1))
-  expect survey.undo() fails :no_flag_planted
+  expect survey.undo() fails :nothing_to_undo
   for x in 0..30 {
     survey.go_to(cell_at(x, 0))
     survey.plant_flag()

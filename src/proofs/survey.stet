@@ -22,7 +22,7 @@ pub fn replant(reworked: Survey) -> Survey {
 fn plant_and_close(site: Site, flags: [Cell]) -> Survey {
   proved require fewest_flags <= flags.size <= flags_in_bundle and is_plantable(site.gauge, flags)
   claim succeeds and identical(result.site, site) and result.flags == flags
-  claim succeeds and result.outcome == storm(site, flags)
+  claim succeeds and result.outcome == judge_loop(site, flags)
 
   var survey = Survey.new(site)
   for planted, flag in flags {
