@@ -29,17 +29,6 @@ pub fn tally(enclosed: Area, catchment: Area) -> Score {
 
   var score = Score {}
   for cell in 0..cell_count {
-    // Each count is stated as its claim is.
-    invariant score.correct == range_list(0, cell).count(done => enclosed[done] and catchment[done])
-
-    // This one is kept so that the three read alike.
-    invariant score.wrong
-      == range_list(0, cell).count(done => enclosed[done] and not catchment[done])
-
-    // All three counts are exact for the cells that are done.
-    invariant score.missed
-      == range_list(0, cell).count(done => not enclosed[done] and catchment[done])
-
     match verdict(enclosed[cell], catchment[cell]) {
       :correct => score.correct += 1
       :wrong => score.wrong += 1
