@@ -50,8 +50,11 @@ fn main() {
   terminal.add("N".bytes)
   wait_for(terminal, edit screen, "Hills 4294967295")
   terminal.add("Q".bytes)
-  wait_for(terminal, edit screen, "Hills 1: 3 correctly enclosed")
-  wait_for(terminal, edit screen, "Hills 1: 2 correctly enclosed")
+  scores = """
+    Hills 1: 2 correctly enclosed, 1 wrongly enclosed, 210 missed. Match: 0%
+    Hills 1: 3 correctly enclosed, 0 wrongly enclosed, 209 missed. Match: 1% (retry)
+    """
+  wait_for(terminal, edit screen, scores)
 
   // Read to the end, since it can't end while the terminal's buffer is full.
   while tasks.limit_waits(10s, () => terminal.next()) is not none {}
