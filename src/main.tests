@@ -275,6 +275,11 @@ test "the score is left on the terminal" {
   expect printout() == "Hills 1: 2 correctly enclosed, 1 wrongly enclosed, 210 missed. Match: 0%\n"
 }
 
+test "the example in README.md prints the line that it shows" {
+  turns: List<Text> = [briefing, "llllljjjjjjjjf", "lllllf", "hhhhhhhhhhkkkkkkkk", "\r"]
+  expect play(42, turns) == 0 and printout() == printed([small_loop_on_42])
+}
+
 test "no score is printed for a loop that's open" {
   expect play(1, ["{briefing}{any_loop.trim_suffix("\r")}"]) == 0 and printout() == ""
 }
